@@ -1,0 +1,21 @@
+# Notes
+
+## Open questions about the spec
+- **Is a record whose leader says MARC-8 always left out?** Plain ASCII reads the same in MARC-8 and
+  UTF-8, and many real records are just that. So they convert, with the leader unchanged. One with
+  any other character, or with an escape byte, is refused in both directions.
+- **Is a record well-formed if some of its bytes belong to no field?** The spec only names overlaps
+  and overruns. Such a record converts, with a warning that those bytes were left out.
+- **How much is refused when something is too long?** Just that record. As with a damaged directory,
+  it's reported and the rest still convert.
+
+## Rules that must always hold
+1. A well-formed record comes back from text with every field intact and in order.
+2. Every length and offset counts bytes, so an accented title never throws off the fields after it.
+3. A field or a record that's too long for the format is refused, and never cut short. Nothing that
+   fits is refused for its size.
+4. A record whose fields overlap or run past its end is never converted, and its report names the
+   tags at fault and no others.
+5. One bad record doesn't cost me the good ones, and no record is dropped without my being told.
+6. Nothing that I type into a field can break the structure of the file that's written.
+7. My input file is never overwritten, and an output file is never left half written.
