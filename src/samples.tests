@@ -9,3 +9,23 @@ pub fn field(tag: Tag, content: Str) -> Field {
 }
 
 pub fn record_of(fields: [Field]) -> Record { Record { leader: unicode_leader(), fields } }
+
+// Spells out ISO 2709, with | for a subfield delimiter, and ^ and ~ for the two terminators.
+pub fn packed(text: Str) -> List<u8> {
+  text.replace("|", "\u{1f}").replace("^", "\u{1e}").replace("~", "\u{1d}").into_bytes()
+}
+
+pub fn novel() -> Record {
+  record_of([field("001", "b1"), field("245", "10|aLes Misérables"), field("100", "1 |aHugo")])
+}
+
+// This was worked out by hand. The title has 14 characters, and takes 15 bytes.
+pub fn packed_novel() -> List<u8> {
+  packed(
+    "00094nam a2200061 i 4500001000300000245002000003100000900023^"
+      + "b1^10|aLes Misérables^1 |aHugo^~"
+  )
+}
+
+// A note that takes this many bytes, with its terminator.
+pub fn note_of_size(size: Int) -> Field { field("500", "  |a" + "x".repeat(size - 5)) }
