@@ -1,7 +1,9 @@
 // The exchange format. A record is its leader, its directory, a field terminator, its fields and a
 // record terminator. Each field ends with a field terminator, which its length counts. Its start is
 // counted from the base address, which is where the first field's data can begin.
-import ./record { Address, Field, Record, field_terminator, leader_size, record_terminator }
+import ./directory { Entry, FieldLength, overlapping, overrunning }
+import ./record { Address, Field, Flaw, Leader, Record, Tag, parse_tag }
+import ./record { field_terminator, leader_size, record_terminator }
 
 const entry_size = 12  // Three bytes of tag, four digits of length and five of start.
 pub const max_field_bytes = 9_999
@@ -21,15 +23,106 @@ pub fn encode(record: Record) -> List<u8> {
   size = base + record.fields.sum(stored_size) + 1
   if size > max_record_bytes { fail TooLong.record(size) }
 
-  var directory = List<u8>(), data = List<u8>()
+  var listing = List<u8>(), data = List<u8>()
   for field in record.fields {
-    directory.extend(field.tag)
-    directory.extend(stored_size(field).zero_pad(4))
-    directory.extend(data.size.zero_pad(5))
+    listing.extend(field.tag)
+    listing.extend(stored_size(field).zero_pad(4))
+    listing.extend(data.size.zero_pad(5))
     data.extend(field.content)
     data.push(field_terminator)
   }
 
   leader = record.leader.bytes(Address(size), Address(base))
-  concat([leader, directory, [field_terminator], data, [record_terminator]])
+  concat([leader, listing, [field_terminator], data, [record_terminator]])
+}
+
+pub type Problem =
+  | no_leader
+  | leader(Flaw)
+  | base_address
+  | entry(number: Int)
+  | unterminated_record
+  | record_length(stated: Int, actual: Int)
+  | overlap(List<Entry>)
+  | overrun(List<Entry>)
+  | unterminated_field(Tag)
+  | field(Tag, Flaw)
+
+// One fault often causes several problems, as when a record is cut short.
+pub data Damaged { problems: List<Problem> }
+
+fn damaged(problem: Problem) -> Damaged { Damaged { problems: [problem] } }
+
+// `unused_bytes` counts the data that belongs to no field.
+pub data Decoded { record: Record, unused_bytes: Int }
+
+// `bytes` is one record, up to its terminator if it has one.
+pub fn decode(bytes: [u8]) -> Decoded {
+  header = read_header(bytes)
+  entries = read_directory(bytes, header.base)
+  is_terminated = bytes[bytes.size - 1] == record_terminator
+  data = bytes[header.base..if is_terminated { bytes.size - 1 } else { bytes.size }]
+
+  var problems = List<Problem>()
+  if not is_terminated { problems.push(:unterminated_record) }
+  if header.length != bytes.size { problems.push(:record_length(header.length, bytes.size)) }
+  overlaps = overlapping(entries)
+  if not overlaps.is_empty() { problems.push(:overlap(overlaps)) }
+  overruns = overrunning(entries, data.size)
+  if not overruns.is_empty() { problems.push(:overrun(overruns)) }
+  if not problems.is_empty() { fail Damaged { problems } }
+
+  fields = entries.map(entry => read_field(header.leader, data, entry))
+  Decoded {
+    record: Record { leader: header.leader, fields },
+    unused_bytes: data.size - entries.sum(entry => entry.length),
+  }
+}
+
+data Header { leader: Leader, length: Address, base: Address }
+
+fn read_header(bytes: [u8]) -> Header {
+  if bytes.size < leader_size { fail damaged(:no_leader) }
+  length = bytes[..5].parse_digits(10) else fail damaged(:no_leader)
+  leader = Leader(bytes[..leader_size]) catch flaw { fail damaged(:leader(flaw)) }
+  base = bytes[12..17].parse_digits(10) else fail damaged(:base_address)
+  Header { leader, length: Address(length), base: Address(base) }
+}
+
+fn read_directory(bytes: [u8], base: Address) -> List<Entry> {
+  if base <= leader_size or base > bytes.size { fail damaged(:base_address) }
+  listing = bytes[leader_size..base - 1]
+  if bytes[base - 1] != field_terminator or listing.size % entry_size != 0 {
+    fail damaged(:base_address)
+  }
+
+  var entries = List<Entry>()
+  for index in 0..listing.size / entry_size {
+    at = index * entry_size
+    entries.push(read_entry(listing[at..at + entry_size]) else fail damaged(:entry(index + 1)))
+  }
+
+  entries
+}
+
+fn read_entry(bytes: [u8]) -> Entry? {
+  require bytes.size == entry_size
+
+  Entry {
+    tag: try parse_tag(bytes[..3]),
+    length: FieldLength(try bytes[3..7].parse_digits(10)),
+    start: Address(try bytes[7..].parse_digits(10)),
+  }
+}
+
+fn read_field(leader: Leader, data: [u8], entry: Entry) -> Field {
+  require entry.end() <= data.size
+
+  if entry.length == 0 or data[entry.end() - 1] != field_terminator {
+    fail damaged(:unterminated_field(entry.tag))
+  }
+
+  Field(leader, entry.tag, data[entry.start..entry.end() - 1]) catch flaw {
+    fail damaged(:field(entry.tag, flaw))
+  }
 }

@@ -29,3 +29,60 @@ pub fn packed_novel() -> List<u8> {
 
 // A note that takes this many bytes, with its terminator.
 pub fn note_of_size(size: Int) -> Field { field("500", "  |a" + "x".repeat(size - 5)) }
+
+pub fn overwritten(bytes: [u8], at: Size, text: Str) -> List<u8> {
+  concat([bytes[..at], text, bytes[at + text.size..]])
+}
+
+// Generated text seldom has the characters that matter to either format, so tests build it of
+// these.
+pub table Piece   | text: Str {
+  letter          | "a"
+  digit           | "1"
+  space           | " "
+  dollar          | "$"
+  hash            | "#"
+  open_brace      | "\{"
+  close_brace     | "}"
+  escape_name     | "\{dollar}"
+  label           | " $b "
+  line_feed       | "\n"
+  carriage_return | "\r"
+  next_record     | "\nLEADER "
+  null            | "\u{0}"
+  accent          | "é"
+  combining       | "e\u{301}"
+  han             | "書"
+  emoji           | "📚"
+  right_to_left   | "\u{200f}"
+  byte_order_mark | "\u{feff}"
+}
+
+pub table Mark | text: Str {
+  a            | "a"
+  zero         | "0"
+  dollar       | "$"
+  hash         | "#"
+  open_brace   | "\{"
+}
+
+pub table DataTag | tag: Tag {
+  title           | "245"
+  subject         | "650"
+  local           | "LEA"
+}
+
+// An indicator that's none is blank.
+pub type FieldPlan = control(List<Piece>) | data(DataTag, Mark?, Mark?, List<(Mark, List<Piece>)>)
+
+fn spelled(pieces: [Piece]) -> Text { pieces.map(piece => piece.text).join("") }
+
+pub fn planned_record(plans: [FieldPlan]) -> Record {
+  record_of(plans.map(plan => match plan {
+    :control(pieces) => field("008", spelled(pieces))
+    :data(name, first, second, subfields) => {
+      labeled = subfields.map(((code, pieces)) => "|{code.text}{spelled(pieces)}").join("")
+      field(name.tag, "{first?.text else " "}{second?.text else " "}{labeled}")
+    }
+  }))
+}
