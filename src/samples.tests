@@ -75,7 +75,7 @@ pub table DataTag | tag: Tag {
 // An indicator that's none is blank.
 pub type FieldPlan = control(List<Piece>) | data(DataTag, Mark?, Mark?, List<(Mark, List<Piece>)>)
 
-fn spelled(pieces: [Piece]) -> Text { pieces.map(piece => piece.text).join("") }
+pub fn spelled(pieces: [Piece]) -> Text { pieces.map(piece => piece.text).join("") }
 
 pub fn planned_record(plans: [FieldPlan]) -> Record {
   record_of(plans.map(plan => match plan {
