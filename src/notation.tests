@@ -1,0 +1,82 @@
+import ./samples { FieldPlan, field, novel, planned_record, record_of }
+
+const leader_line = "LEADER 00000nam#a2200000#i#4500\n"
+
+fn parsed(text: [u8]) -> Record { parse(text.lines().map(line => copy line)) }
+
+fn mistakes_in(text: [u8]) -> List<(Size, Problem)> {
+  _ = parsed(text) catch e {
+    return e.mistakes.map(mistake => (mistake.line, mistake.problem))
+  }
+
+  []
+}
+
+test "a record has a line for each field, in its own order" {
+  text = leader_line + "001 b1\n245 10 $a Les Misérables\n100 1# $a Hugo\n\n"
+  expect format(novel()) == text
+  expect parsed(text) == novel()
+}
+
+test "blanks, empty values and symbols are spelled out" {
+  (tag, content, line) = each(
+    ("001", "", "001"),
+    ("008", " a#$ ", `008 #a{hash}{dollar}#`),
+    ("010", "  |a  85-1 ", `010 ## $a {space} 85-1{space}`),
+    ("020", "  |c$12.99|qv. #2", `020 ## $c {dollar}12.99 $q v. #2`),
+    ("500", "  ", "500 ##"),
+    ("500", "$#|a|$|b", `500 {dollar}{hash} $a ${dollar} $b`),
+  )
+  original = record_of([field(tag, content)])
+  expect format(original) == "{leader_line}{line}\n\n"
+  expect parsed("{leader_line}{line}") == original
+}
+
+test "a record comes back from text intact and in order" (plans: List<FieldPlan>) {
+  original = planned_record(plans)
+  text = format(original)
+  expect parsed(text) == original
+  expect text.lines().count(line => begins_record(line)) == 1
+}
+
+test "what an editor adds is ignored, and a space will do for a #" {
+  text = "\u{feff}LEADER 12345nam a2254321 i 4500 \r\n001 b1\t\r\n245 10 $a Les Misérables  \r\n"
+  expect parsed(text + "100 1  $a Hugo\r\n \r\n\r\n") == novel()
+}
+
+test "a record needs its leader" {
+  expect mistakes_in("001 b1\n245") == [(0, :no_leader)]
+  expect mistakes_in("LEADER 00000nam") == [(0, :leader(:leader_length))]
+}
+
+test "a $ that isn't a label is refused" {
+  line = each("$c $12.99", "$c US$5 each", "$cprice", "$c 5 $", "$c $ 5", "$é x")
+  expect mistakes_in("{leader_line}020 ## {line}") == [(1, :stray_dollar("020"))]
+  expect mistakes_in("{leader_line}001 ## $a x") == [(1, :stray_dollar("001"))]
+}
+
+test "the format's own separators can't be typed into a value" {
+  expect mistakes_in("{leader_line}500 ## $a x{each("\u{1f}", `{U+001F}`)}b")
+    == [(1, :raw_delimiter("500"))]
+  expect mistakes_in("{leader_line}500 ## $a x{each("\u{1d}", "\u{1e}", `{U+1D}`, `{U+1E}`)}b")
+    == [(1, :field("500", :terminator))]
+}
+
+test "every line with a mistake is reported" {
+  lines = "24 10 $a x\n001 fine\n245 1 $a x\n245 10 x\n245 10 $a \{euro}\n500 ## $a "
+  expect mistakes_in(concat([leader_line, lines, [0xe9]])) == [
+    (1, :no_tag),
+    (3, :field("245", :indicators)),
+    (4, :field("245", :unlabeled)),
+    (5, :escape),
+    (6, :not_utf8),
+  ]
+}
+
+test "a blank line neither cuts a record short nor merges two" {
+  expect mistakes_in(leader_line + "001 a\n\n001 b\n003 c\n") == [(3, :after_blank_line)]
+}
+
+test "an accent can't be added to a MARC-8 record" {
+  expect mistakes_in("LEADER 00000nam##2200000#i#4500\n500 ## $a é") == [(1, :field("500", :marc8))]
+}
