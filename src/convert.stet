@@ -1,0 +1,40 @@
+// Converts a stream a record at a time. A bad record is reported on standard error and skipped.
+import io
+import ./iso2709
+import ./messages
+import ./notation
+import ./record { record_terminator }
+
+pub data Tally { converted: Int = 0, skipped: Int = 0 }
+
+pub fn Tally.total(self) -> Int { @converted + @skipped }
+
+// `place` is a line or a byte of the input, in the record that's about to be counted.
+fn Tally.report(self, place: Str, message: Str) {
+  io.print_error("marc: record {@total() + 1}, {place}: {message}")
+}
+
+pub fn to_text(edit input: io.Reader, write: fn([u8]) fails io.Error) -> Tally {
+  var tally = Tally {}
+  loop {
+    offset = input.position()
+    var bytes = input.read_until(record_terminator) else return tally
+    if input.position() - offset > bytes.size { bytes.push(record_terminator) }
+    unpack_record(edit tally, bytes, offset, write)
+  }
+}
+
+fn unpack_record(edit tally: Tally, bytes: [u8], offset: Int, write: fn([u8]) fails io.Error) {
+  decoded = iso2709.decode(bytes) catch damaged {
+    tally.report("byte {offset}", "skipped: {messages.damage(damaged)}")
+    tally.skipped += 1
+    return
+  }
+
+  if decoded.unused_bytes > 0 {
+    tally.report("byte {offset}", "warning: {messages.unused(decoded.unused_bytes)}")
+  }
+
+  write(notation.format(decoded.record))
+  tally.converted += 1
+}
