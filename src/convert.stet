@@ -38,3 +38,48 @@ fn unpack_record(edit tally: Tally, bytes: [u8], offset: Int, write: fn([u8]) fa
   write(notation.format(decoded.record))
   tally.converted += 1
 }
+
+pub fn to_marc(edit input: io.Reader, write: fn([u8]) fails io.Error) -> Tally {
+  var tally = Tally {}, lines = List<List<u8>>(), first_line = 1
+  while input.read_line() is some(line) {
+    if notation.begins_record(line) and not lines.is_empty() {
+      pack_record(edit tally, lines, first_line, write)
+      first_line += lines.size
+      lines.clear()
+    }
+
+    if lines.is_empty() and notation.is_blank(line) { first_line += 1 } else { lines.push(line) }
+  }
+
+  if not lines.is_empty() { pack_record(edit tally, lines, first_line, write) }
+  tally
+}
+
+fn pack_record(
+  edit tally: Tally,
+  lines: [List<u8>],
+  first_line: Int,
+  write: fn([u8]) fails io.Error,
+) {
+  parsed = notation.parse(lines) catch unreadable {
+    for mistake in unreadable.mistakes {
+      tally.report(
+        "line {first_line + mistake.line}",
+        "skipped: {messages.mistake(mistake.problem)}",
+      )
+    }
+
+    tally.skipped += 1
+    return
+  }
+
+  bytes = iso2709.encode(parsed) catch excess {
+    line = if excess is :field(index, _) { first_line + 1 + index } else { first_line }
+    tally.report("line {line}", "skipped: {messages.too_long(parsed, excess)}")
+    tally.skipped += 1
+    return
+  }
+
+  write(bytes)
+  tally.converted += 1
+}

@@ -7,6 +7,7 @@ data Options { command: Command }
 
 type Command =
   | to_text(Files)  // convert ISO 2709 records to text
+  | to_marc(Files)  // convert text to ISO 2709 records
 
 data Files {
   input: cli.FileOrDash?,   // the file to read, if not standard input
@@ -22,7 +23,10 @@ const could_not_run: u8 = 2
 type Stop = output_is_input | nothing_converted
 
 fn run(command: Command) -> Tally {
-  :to_text(files) = command
+  files = match command {
+    :to_text(named) | :to_marc(named) => named
+  }
+
   source = files.input?.path()
   target = files.output?.path()
   if source is some(from) and target is some(to) and io.is_same_file(from, to) {
@@ -31,7 +35,10 @@ fn run(command: Command) -> Tally {
 
   var input = io.reader_or_stdin(source), tally = Tally {}
   io.save_or_print(target, write => {
-    tally = convert.to_text(edit input, write)
+    tally = match command {
+      :to_text(_) => convert.to_text(edit input, write)
+      :to_marc(_) => convert.to_marc(edit input, write)
+    }
 
     // The input is probably the wrong file, so this mustn't replace the output with an empty one.
     if tally.converted == 0 and tally.skipped > 0 { fail Stop.nothing_converted }

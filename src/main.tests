@@ -1,7 +1,8 @@
 // These tests run the real main on a simulated machine.
 import server/scenarios { CommandResult, check_all_or_nothing, check_concurrent, read_file }
-import server/scenarios { run_command, start_command, write_file }
-import ./samples { overwritten, packed, packed_novel }
+import server/scenarios { read_file_bytes, run_command, start_command, write_file }
+import ./iso2709
+import ./samples { FieldPlan, overwritten, packed, packed_novel, planned_record }
 
 const novel_text = """
   LEADER 00000nam#a2200000#i#4500
@@ -103,5 +104,55 @@ test "a reader that goes away ends the tool with 141" with scenarios {
     process = start_command("to-text in.mrc")
     process.close_output()
     expect process.wait_for_exit(1m) == 141
+  })
+}
+
+test "to-marc computes the lengths and offsets of an edited record" with scenarios {
+  edited = novel_text.replace("Les Misérables", "Война и мир")
+  expected = "00099nam a2200061 i 4500001000300000245002500003100000900028^"
+    + "b1^10|aВойна и мир^1 |aHugo^~"
+  with_tool(() => {
+    expect run_command("to-marc -o out", input: novel_text + edited) == CommandResult {}
+    expect read_file_bytes("out") == packed_novel() + packed(expected)
+  })
+}
+
+test "blank lines between records are optional, and Windows line endings are fine" with scenarios {
+  input =
+    "\u{feff}\n\n{novel_text.trim()}\n{novel_text}\n\n{novel_text.trim()}".replace("\n", "\r\n")
+  with_tool(() => {
+    expect run_command("to-marc -o out", input: input) == CommandResult {}
+    expect read_file_bytes("out") == concat([packed_novel(), packed_novel(), packed_novel()])
+    expect run_command("to-marc", input: "\n \n") == CommandResult {}
+  })
+}
+
+test "mistakes are reported by line, and the rest still convert" with scenarios {
+  leader = "LEADER 00000nam#a2200000#i#4500\n"
+  long_field = "{leader}001 x\n505 0# $a {"é".repeat(4_998)}\n"
+  long_record = leader + "500 ## $a {"x".repeat(9_000)}\n".repeat(12)
+  typos = "{leader}020 ## $c $5.99\n1 x\n"
+  input = "\nMy records\n{novel_text}{long_field}{long_record}{typos}{novel_text}"
+  stderr = """
+    marc: record 1, line 2: skipped: a record has to begin with LEADER, a space and its leader
+    marc: record 3, line 10: skipped: field 505 would take 10,001 bytes, and the format allows 9,999
+    marc: record 4, line 11: skipped: the record would take 108,230 bytes, and the format allows 99,999
+    marc: record 5, line 25: skipped: field 020 has a $ that isn't a label like ' $a ' in a data field (write \{dollar} for a dollar sign)
+    marc: record 5, line 26: skipped: a field has to begin with a tag of three letters or digits, and a space
+    marc: skipped 4 of 6 records
+
+    """
+  with_tool(() => {
+    expect run_command("to-marc -o out", input: input) == CommandResult { exit_code: 1, stderr }
+    expect read_file_bytes("out") == packed_novel() + packed_novel()
+  })
+}
+
+test "a file comes back from text byte for byte" (plans: List<List<FieldPlan>>) with scenarios {
+  file = plans.flat_map(fields => iso2709.encode(planned_record(fields)))
+  with_tool(() => {
+    expect run_command("to-text -o text", input: file) == CommandResult {}
+    expect run_command("to-marc text -o out") == CommandResult {}
+    expect read_file_bytes("out") == file
   })
 }

@@ -1,6 +1,8 @@
 // Words each problem for a cataloger.
 import ./directory { Entry }
 import ./iso2709
+import ./notation
+import ./record { Record }
 
 pub fn damage(damaged: iso2709.Damaged) -> Text { damaged.problems.map(describe_damage).join("; ") }
 
@@ -27,4 +29,28 @@ fn listed(entries: [Entry]) -> Text {
 
 pub fn unused(count: Int) -> Text {
   "left out {count.with_noun("byte", "bytes")} that no field covers"
+}
+
+pub fn mistake(problem: notation.Problem) -> Text {
+  match problem {
+    :no_leader => "a record has to begin with LEADER, a space and its leader"
+    :leader(flaw) => "the leader {flaw.message}"
+    :after_blank_line => "only a LEADER line can follow a blank line"
+    :not_utf8 => "the line isn't valid UTF-8"
+    :no_tag => "a field has to begin with a tag of three letters or digits, and a space"
+    :escape => `a { doesn't begin a known escape (write {lcub} for a brace)`
+    :stray_dollar(tag) => "field {tag} has a $ that isn't a label like ' $a ' in a data field (write \{dollar} for a dollar sign)"
+    :raw_delimiter(tag) =>
+      "field {tag} has U+001F in it, which MARC keeps for its subfield delimiter"
+    :field(tag, flaw) => "field {tag} {flaw.message}"
+  }
+}
+
+pub fn too_long(record: Record, excess: iso2709.TooLong) -> Text {
+  (part, size, limit) = match excess {
+    :field(index, size) => ("field {record.fields[index].tag}", size, iso2709.max_field_bytes)
+    :record(size) => ("the record", size, iso2709.max_record_bytes)
+  }
+
+  "{part} would take {size.with_commas()} bytes, and the format allows {limit.with_commas()}"
 }

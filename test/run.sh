@@ -22,6 +22,7 @@ printf '00058nam a2200037 i 4500245002000000\03610\037aLes Misérables\036\035' 
 printf 'LEADER 00000nam#a2200000#i#4500\n245 10 $a Les Misérables\n\n' > expected
 expect_exit 0 "$PROGRAM" to-text in.mrc -o in.txt
 diff expected in.txt
+"$PROGRAM" to-marc < in.txt | cmp - in.mrc
 
 ln -s in.mrc link.mrc
 expect_exit 2 "$PROGRAM" to-text in.mrc -o link.mrc
