@@ -14,21 +14,37 @@ fn Tally.report(self, place: Str, message: Str) {
   io.print_error("marc: record {@total() + 1}, {place}: {message}")
 }
 
+// Records are found by their terminators, since a damaged record's length can't be trusted.
 pub fn to_text(edit input: io.Reader, write: fn([u8]) fails io.Error) -> Tally {
   var tally = Tally {}
   loop {
     offset = input.position()
     var bytes = input.read_until(record_terminator) else return tally
     if input.position() - offset > bytes.size { bytes.push(record_terminator) }
-    unpack_record(edit tally, bytes, offset, write)
+
+    var at = iso2709.padding_size(bytes)
+    while at < bytes.size {
+      at += unpack_record(edit tally, bytes[at..], offset + at, write)
+    }
   }
 }
 
-fn unpack_record(edit tally: Tally, bytes: [u8], offset: Int, write: fn([u8]) fails io.Error) {
+// Converts or skips the first record in `bytes`, and returns how many of them it takes up.
+fn unpack_record(
+  edit tally: Tally,
+  bytes: [u8],
+  offset: Int,
+  write: fn([u8]) fails io.Error,
+) -> Size {
   decoded = iso2709.decode(bytes) catch damaged {
+    // A record that has lost its terminator runs into the next one, which may be fine.
+    if iso2709.find_next_leader(bytes) is some(end) {
+      return unpack_record(edit tally, bytes[..end], offset, write)
+    }
+
     tally.report("byte {offset}", "skipped: {messages.damage(damaged)}")
     tally.skipped += 1
-    return
+    return bytes.size
   }
 
   if decoded.unused_bytes > 0 {
@@ -37,6 +53,7 @@ fn unpack_record(edit tally: Tally, bytes: [u8], offset: Int, write: fn([u8]) fa
 
   write(notation.format(decoded.record))
   tally.converted += 1
+  bytes.size
 }
 
 pub fn to_marc(edit input: io.Reader, write: fn([u8]) fails io.Error) -> Tally {

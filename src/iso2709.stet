@@ -126,3 +126,24 @@ fn read_field(leader: Leader, data: [u8], entry: Entry) -> Field {
     fail damaged(:field(entry.tag, flaw))
   }
 }
+
+const padding = ascii_set("\r\n \u{0}\u{1a}")
+
+// Some systems put a byte-order mark, a line ending or filler before a record, or after the last.
+pub fn padding_size(bytes: [u8]) -> Size {
+  bytes.skip(if bytes.starts_with("\u{feff}") { 3 } else { 0 }, padding)
+}
+
+// Returns the first position after 0 that has a leader and a whole directory.
+pub fn find_next_leader(bytes: [u8]) -> Size? {
+  for at in 1..bytes.size - leader_size {
+    if bytes[at + 20..].starts_with("4500") and has_directory(bytes[at..]) { return at }
+  }
+
+  none
+}
+
+fn has_directory(bytes: [u8]) -> Bool {
+  _ = read_directory(bytes, read_header(bytes).base) catch _ { return false }
+  true
+}

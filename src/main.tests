@@ -156,3 +156,55 @@ test "a file comes back from text byte for byte" (plans: List<List<FieldPlan>>) 
     expect read_file_bytes("out") == file
   })
 }
+
+test "padding around records is ignored" with scenarios {
+  input = concat(["\u{feff}", packed_novel(), "\r\n", packed_novel(), "\n  \u{0}\u{0}\u{1a}"])
+  with_tool(() => {
+    expect run_command("to-text", input: input) == CommandResult { stdout: novel_text.repeat(2) }
+  })
+}
+
+test "records that run together are each reported" with scenarios {
+  input = concat([packed_novel()[..90], packed_novel()[..93], packed_novel(), packed_novel()[..10]])
+  stderr = """
+    marc: record 1, byte 0: skipped: it has no record terminator; the leader gives its length as 94 bytes, but it has 90; fields run past the record's end: 100 (start 23, length 9)
+    marc: record 2, byte 90: skipped: it has no record terminator; the leader gives its length as 94 bytes, but it has 93
+    marc: record 4, byte 277: skipped: it doesn't begin with a leader
+    marc: skipped 3 of 4 records
+
+    """
+  with_tool(() => {
+    expect run_command("to-text", input: input)
+      == CommandResult { exit_code: 1, stdout: novel_text, stderr }
+  })
+}
+
+test "wherever a record is cut short, its neighbors convert" with scenarios {
+  with_tool(
+    () => for size in 1..packed_novel().size {
+      input = concat([packed_novel(), packed_novel()[..size], packed_novel()])
+      result = run_command("to-text", input: input)
+      expect result.exit_code == 1 and result.stdout == novel_text.repeat(2)
+      expect result.stderr.starts_with("marc: record 2, byte 94: skipped: ")
+      expect result.stderr.ends_with("marc: skipped 1 of 3 records\n")
+    }
+  )
+}
+
+type NovelOffset = Int where 0 <= it < 94
+
+test "one changed byte costs at most its own record" (at: NovelOffset, byte: u8) with scenarios {
+  var changed = packed_novel()
+  changed[at] = byte
+  with_tool(() => {
+    result =
+      run_command("to-text -o text", input: concat([packed_novel(), changed, packed_novel()]))
+    if result.exit_code == 0 {
+      expect run_command("to-marc text -o out") == CommandResult {}
+      expect read_file_bytes("out") == concat([packed_novel(), changed, packed_novel()])
+    } else {
+      expect result.exit_code == 1 and result.stderr.starts_with("marc: record 2, ")
+      expect read_file("text") == novel_text.repeat(2)
+    }
+  })
+}
