@@ -8,17 +8,43 @@ pub data Entry { tag: Tag, length: FieldLength, start: Address }
 
 pub fn Entry.end(self) -> Int { @start + @length }
 
+pub spec fn Entry.covers(self, offset: Int) -> Bool { @start <= offset < @start + @length }
+
 pub fn Entry.overlaps(self, other: Entry) -> Bool {
+  claim result == any offset: Int { @covers(offset) and other.covers(offset) }
+
+  spec first = max(@start, other.start)
+  prove if first < min(@end(), other.end()) { @covers(first) and other.covers(first) }
+
   max(@start, other.start) < min(@end(), other.end())
 }
 
 // `data_size` is the number of bytes between the base address and the record terminator.
 pub fn overrunning(entries: [Entry], data_size: Size) -> List<Entry> {
+  claim every entry in entries {
+    result.has(entry) == (entry.start + entry.length > data_size)
+  }
+
+  claim every entry in result { entries.has(entry) }
+
   entries.filter(entry => entry.end() > data_size)
+}
+
+pub spec fn shares_a_byte(entries: [Entry], index: Int) -> Bool {
+  0 <= index < entries.size
+    and any other in 0..entries.size { other != index and entries[index].overlaps(entries[other]) }
 }
 
 // Returns each entry that shares a byte with another, in the directory's order.
 pub fn overlapping(entries: [Entry]) -> List<Entry> {
+  claim every index, entry in entries {
+    if shares_a_byte(entries, index) { result.has(entry) }
+  }
+
+  claim every named in result {
+    any index, entry in entries { entry == named and shares_a_byte(entries, index) }
+  }
+
   var found = List<Entry>()
   if is_in_sequence(entries) { return found }  // Nearly every record is, and this is much quicker.
   for index, entry in entries {
@@ -29,6 +55,12 @@ pub fn overlapping(entries: [Entry]) -> List<Entry> {
 }
 
 fn is_in_sequence(entries: [Entry]) -> Bool {
+  claim if result {
+    every j in 0..entries.size {
+      every i in 0..j { entries[i].end() <= entries[j].start }
+    }
+  }
+
   var end = 0
   for entry in entries {
     if entry.start < end { return false }
@@ -40,6 +72,7 @@ fn is_in_sequence(entries: [Entry]) -> Bool {
 
 fn overlaps_another(entries: [Entry], index: Size) -> Bool {
   require index < entries.size
+  claim result == shares_a_byte(entries, index)
 
   for other_index, other in entries {
     if other_index != index and entries[index].overlaps(other) { return true }
