@@ -1,6 +1,9 @@
 // The exchange format. A record is its leader, its directory, a field terminator, its fields and a
 // record terminator. Each field ends with a field terminator, which its length counts. Its start is
 // counted from the base address, which is where the first field's data can begin.
+import ./layout {
+  data_size, entry_at, is_stored_in, lists_field, length_at, start_at, fits, has_leader,
+}
 import ./directory { Entry, FieldLength, overlapping, overrunning }
 import ./record { Address, Field, Flaw, Leader, Record, Tag, parse_tag }
 import ./record { field_terminator, leader_size, record_terminator }
@@ -15,6 +18,9 @@ pub type TooLong = field(index: Size, size: Int) | record(size: Int)
 fn stored_size(field: Field) -> Int { field.content.size + 1 }
 
 pub fn encode(record: Record) -> List<u8> {
+  claim succeeds == fits(record)
+  claim if succeeds { is_stored_in(record, result) }
+
   for index, field in record.fields {
     if stored_size(field) > max_field_bytes { fail TooLong.field(index, stored_size(field)) }
   }
@@ -24,16 +30,58 @@ pub fn encode(record: Record) -> List<u8> {
   if size > max_record_bytes { fail TooLong.record(size) }
 
   var listing = List<u8>(), data = List<u8>()
-  for field in record.fields {
-    listing.extend(field.tag)
-    listing.extend(stored_size(field).zero_pad(4))
-    listing.extend(data.size.zero_pad(5))
-    data.extend(field.content)
-    data.push(field_terminator)
+  for index, field in record.fields {
+    invariant listing.size == 12 * index and data.size == data_size(record.fields[..index])
+    invariant every i in 0..index { lists_field(listing, data, i, record.fields[i]) }
+    invariant every j in 0..index {
+      every i in 0..j {
+        start_at(listing, i) + length_at(listing, i) <= start_at(listing, j)
+      }
+    }
+
+    prove data.size <= data_size(record.fields)
+    add_field(edit listing, edit data, field)
   }
 
   leader = record.leader.bytes(Address(size), Address(base))
-  concat([leader, listing, [field_terminator], data, [record_terminator]])
+  bytes = concat([leader, listing, [field_terminator], data, [record_terminator]])
+  prove bytes.size == size
+  prove bytes[..24] == leader
+  prove bytes[24..base - 1] == listing
+  prove bytes[base..size - 1] == data
+  bytes
+}
+
+fn add_field(edit listing: List<u8>, edit data: List<u8>, field: Field) {
+  proved require listing.size % 12 == 0, field.content.size < 9_999, data.size <= 99_999
+  spec index = (old listing).size / 12
+  claim listing.size == old listing.size + 12, data.size == old data.size + field.content.size + 1
+  claim lists_field(listing, data, index, field) and start_at(listing, index) == old data.size
+  claim every i in 0..index {
+    start_at(listing, i) == start_at(old listing, i)
+      and length_at(listing, i) == length_at(old listing, i)
+  }
+
+  claim every i in 0..index {
+    every earlier: Field {
+      if lists_field(old listing, old data, i, earlier) { lists_field(listing, data, i, earlier) }
+    }
+  }
+
+  length = stored_size(field).zero_pad(4)
+  start = data.size.zero_pad(5)
+  proof number_reads_back(stored_size(field), 4)
+  proof number_reads_back(data.size, 5)
+  prove length.size == 4 and start.size == 5
+  listing.extend(field.tag)
+  listing.extend(length)
+  listing.extend(start)
+  data.extend(field.content)
+  data.push(field_terminator)
+  prove entry_at(listing, index) == field.tag.bytes + length.bytes + start.bytes
+  prove entry_at(listing, index)[3..7] == length.bytes
+    and entry_at(listing, index)[7..] == start.bytes
+  prove every i in 0..index { entry_at(listing, i) == entry_at(old listing, i) }
 }
 
 pub type Problem =

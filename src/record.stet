@@ -1,5 +1,6 @@
 // A MARC 21 record, apart from how it's stored. Both formats build their records here, so whatever
 // one of them accepts, the other can hold.
+import ./layout
 
 pub const record_terminator: u8 = 0x1d
 pub const field_terminator: u8 = 0x1e
@@ -40,6 +41,11 @@ pub fn Leader.new(bytes: [u8]) -> Leader {
 pub type Address = Int where 0 <= it <= 99_999
 
 pub fn Leader.bytes(self, record_length: Address, base_address: Address) -> List<u8> {
+  claim result.size == 24 and layout.has_leader(result, self, record_length, base_address)
+
+  proof number_reads_back(record_length, 5)
+  proof number_reads_back(base_address, 5)
+
   concat([record_length.zero_pad(5), @kind, "22", base_address.zero_pad(5), @form, "4500"])
 }
 
