@@ -106,6 +106,14 @@ pub data Decoded { record: Record, unused_bytes: Int }
 
 // `bytes` is one record, up to its terminator if it has one.
 pub fn decode(bytes: [u8]) -> Decoded {
+  claim never panics
+
+  // It accepts every well-formed record and nothing else, so never one whose fields overlap.
+  claim if succeeds { is_stored_in(result.record, bytes) }
+  claim every stored: Record {
+    if is_stored_in(stored, bytes) { succeeds and result.record == stored }
+  }
+
   header = read_header(bytes)
   entries = read_directory(bytes, header.base)
   is_terminated = bytes[bytes.size - 1] == record_terminator
@@ -127,9 +135,28 @@ pub fn decode(bytes: [u8]) -> Decoded {
   }
 }
 
+pub proof fn reading_undoes_writing(record: Record) {
+  require fits(record)
+
+  claim decode(encode(record)).record == record
+}
+
 data Header { leader: Leader, length: Address, base: Address }
 
 fn read_header(bytes: [u8]) -> Header {
+  claim if succeeds {
+    bytes.size >= 24 and has_leader(bytes[..24], result.leader, result.length, result.base)
+  }
+
+  claim every stored: Record {
+    if is_stored_in(stored, bytes) {
+      succeeds
+        and result.leader == stored.leader
+        and result.length == bytes.size
+        and result.base == 25 + 12 * stored.fields.size
+    }
+  }
+
   if bytes.size < leader_size { fail damaged(:no_leader) }
   length = bytes[..5].parse_digits(10) else fail damaged(:no_leader)
   leader = Leader(bytes[..leader_size]) catch flaw { fail damaged(:leader(flaw)) }
@@ -138,6 +165,18 @@ fn read_header(bytes: [u8]) -> Header {
 }
 
 fn read_directory(bytes: [u8], base: Address) -> List<Entry> {
+  claim if succeeds {
+    base == 25 + 12 * result.size and base <= bytes.size and bytes[base - 1] == 0x1e
+  }
+
+  claim if succeeds {
+    every i in 0..result.size { is_entry(bytes[24..base - 1], i, result[i]) }
+  }
+
+  claim every stored: Record {
+    if is_stored_in(stored, bytes) and base == 25 + 12 * stored.fields.size { succeeds }
+  }
+
   if base <= leader_size or base > bytes.size { fail damaged(:base_address) }
   listing = bytes[leader_size..base - 1]
   if bytes[base - 1] != field_terminator or listing.size % entry_size != 0 {
@@ -146,11 +185,21 @@ fn read_directory(bytes: [u8], base: Address) -> List<Entry> {
 
   var entries = List<Entry>()
   for index in 0..listing.size / entry_size {
+    invariant entries.size == index
+    invariant every i in 0..index { is_entry(listing, i, entries[i]) }
+
     at = index * entry_size
+    prove listing[at..at + entry_size] == entry_at(listing, index)
     entries.push(read_entry(listing[at..at + entry_size]) else fail damaged(:entry(index + 1)))
   }
 
   entries
+}
+
+spec fn is_entry(listing: [u8], i: Int, entry: Entry) -> Bool {
+  entry_at(listing, i)[..3] == entry.tag.bytes
+    and length_at(listing, i) == entry.length
+    and start_at(listing, i) == entry.start
 }
 
 fn read_entry(bytes: [u8]) -> Entry? {
@@ -163,8 +212,25 @@ fn read_entry(bytes: [u8]) -> Entry? {
   }
 }
 
+spec fn points_at(entry: Entry, data: [u8], field: Field) -> Bool {
+  end = entry.start + entry.length
+  entry.tag == field.tag
+    and entry.start < end <= data.size
+    and data[entry.start..end - 1] == field.content.bytes
+    and data[end - 1] == 0x1e
+}
+
 fn read_field(leader: Leader, data: [u8], entry: Entry) -> Field {
   require entry.end() <= data.size
+  claim if succeeds {
+    points_at(entry, data, result) and leader.can_hold(result.content)
+  }
+
+  claim every field: Field {
+    if points_at(entry, data, field) and leader.can_hold(field.content) {
+      succeeds and result == field
+    }
+  }
 
   if entry.length == 0 or data[entry.end() - 1] != field_terminator {
     fail damaged(:unterminated_field(entry.tag))

@@ -64,7 +64,18 @@ pub fn is_control(tag: Tag) -> Bool { tag.starts_with("00") }
 pub type Field { pub readonly tag: Tag, pub readonly content: Text }
   claim structure_flaw(@tag, @content) is none
 
+  // Nothing in a field can end it, or its record, early.
+  claim every byte in @content.bytes { byte != 0x1d and byte != 0x1e }
+
 pub fn Field.new(leader: Leader, tag: Tag, content: [u8]) -> Field {
+  claim if succeeds {
+    result.tag == tag and result.content.bytes == content and leader.can_hold(content)
+  }
+
+  claim every field: Field {
+    if field.tag == tag and field.content.bytes == content and leader.can_hold(content) { succeeds }
+  }
+
   // This comes first, since MARC-8 is seldom valid UTF-8, and that would be the wrong complaint.
   if not leader.can_hold(content) { fail Flaw.marc8 }
   text = content.utf8() else fail Flaw.not_utf8
@@ -95,3 +106,4 @@ fn structure_flaw(tag: Tag, content: [u8]) -> Flaw? {
 }
 
 pub data Record { leader: Leader, fields: List<Field> }
+  where fields.all(field => leader.can_hold(field.content))
