@@ -1,10 +1,9 @@
 // The exchange format. A record is its leader, its directory, a field terminator, its fields and a
 // record terminator. Each field ends with a field terminator, which its length counts. Its start is
 // counted from the base address, which is where the first field's data can begin.
-import ./layout {
-  data_size, entry_at, is_stored_in, lists_field, length_at, start_at, fits, has_leader,
-}
 import ./directory { Entry, FieldLength, overlapping, overrunning }
+import ./layout { data_size, entry_at, fits, has_leader, is_stored_in, length_at }
+import ./layout { lists_field, start_at }
 import ./record { Address, Field, Flaw, Leader, Record, Tag, parse_tag }
 import ./record { field_terminator, leader_size, record_terminator }
 
@@ -18,6 +17,7 @@ pub type TooLong = field(index: Size, size: Int) | record(size: Int)
 fn stored_size(field: Field) -> Int { field.content.size + 1 }
 
 pub fn encode(record: Record) -> List<u8> {
+  claim never panics
   claim succeeds == fits(record)
   claim if succeeds { is_stored_in(record, result) }
 

@@ -68,6 +68,7 @@ pub fn begins_record(line: [u8]) -> Bool { visible_part(line).starts_with(leader
 // i + 1.
 pub fn parse(lines: [List<u8>]) -> Record {
   require lines.size > 0
+  claim never panics
 
   leader = parse_leader(visible_part(lines[0])) catch problem {
     fail Unreadable { mistakes: [Mistake { line: 0, problem }] }
