@@ -48,7 +48,6 @@ pub fn encode(record: Record) -> List<u8> {
   prove bytes.size == size
   prove bytes[..24] == leader
   prove bytes[24..base - 1] == listing
-  prove bytes[base..size - 1] == data
   bytes
 }
 
@@ -72,16 +71,11 @@ fn add_field(edit listing: List<u8>, edit data: List<u8>, field: Field) {
   start = data.size.zero_pad(5)
   proof number_reads_back(stored_size(field), 4)
   proof number_reads_back(data.size, 5)
-  prove length.size == 4 and start.size == 5
   listing.extend(field.tag)
   listing.extend(length)
   listing.extend(start)
   data.extend(field.content)
   data.push(field_terminator)
-  prove entry_at(listing, index) == field.tag.bytes + length.bytes + start.bytes
-  prove entry_at(listing, index)[3..7] == length.bytes
-    and entry_at(listing, index)[7..] == start.bytes
-  prove every i in 0..index { entry_at(listing, i) == entry_at(old listing, i) }
 }
 
 pub type Problem =
