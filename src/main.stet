@@ -22,18 +22,29 @@ const could_not_run: u8 = 2
 
 type Stop = output_is_input | nothing_converted
 
+// Fails if the input is the file at `target`, even through a link or as in `-o a.mrc < a.mrc`.
+fn open_input(source: Path?, target: Path?) -> io.Reader {
+  output = target else return io.reader_or_stdin(source)
+  if source is some(path) {
+    if io.is_same_file(path, output) { fail Stop.output_is_input }
+    return io.reader(path)
+  }
+
+  redirected = io.open_stdin() else return io.stdin()
+  if io.stat(output) is some(existing) and existing.is_same_file(redirected.stat()) {
+    fail Stop.output_is_input
+  }
+
+  redirected.into_reader()
+}
+
 fn run(command: Command) -> Tally {
   files = match command {
     :to_text(named) | :to_marc(named) => named
   }
 
-  source = files.input?.path()
   target = files.output?.path()
-  if source is some(from) and target is some(to) and io.is_same_file(from, to) {
-    fail Stop.output_is_input
-  }
-
-  var input = io.reader_or_stdin(source), tally = Tally {}
+  var input = open_input(files.input?.path(), target), tally = Tally {}
   io.save_or_print(target, write => {
     tally = match command {
       :to_text(_) => convert.to_text(edit input, write)

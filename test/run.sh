@@ -27,6 +27,10 @@ diff expected in.txt
 ln -s in.mrc link.mrc
 expect_exit 2 "$PROGRAM" to-text in.mrc -o link.mrc
 expect_text err 'would replace the input'
+expect_exit 2 "$PROGRAM" to-text -o in.mrc < in.mrc
+expect_text err 'would replace the input'
+expect_exit 0 "$PROGRAM" to-marc -o back.mrc < in.txt
+cmp in.mrc back.mrc
 
 expect_exit 2 "$PROGRAM" to-text missing
 expect_text err 'no such file or folder'
