@@ -19,3 +19,19 @@
 5. One bad record doesn't cost me the good ones, and no record is dropped without my being told.
 6. Nothing that I type into a field can break the structure of the file that's written.
 7. My input file is never overwritten, and an output file is never left half written.
+
+## Other rules
+- If records were skipped and none converted, the output file is left as it was.
+- An output that's the same file as the input is refused, with exit code 2.
+- A record ends at its first record terminator, whatever its leader says. If the leader gives another
+  length, the record is skipped. A stray terminator makes two pieces, and each is reported.
+- A record that has lost its terminator ends where the next leader and directory begin.
+- A byte-order mark, line endings, spaces, NULs and Ctrl-Z around ISO 2709 records are ignored.
+- The directory gives the order of the fields. Data that was stored in another order is written back
+  in that one, so such a record has the same fields but not the same bytes.
+- A tag is three ASCII letters or digits, an indicator is any printable ASCII, and a subfield code is
+  the same but not a space. A record may have no fields, a field no subfields, and a value no text.
+- In text, a blank line that's followed by anything but a LEADER line refuses the record above it
+  too, since guessing could cut a record short or merge two.
+- Text may have CR LF line endings and byte-order marks, and a space may be typed for a `#`.
+- A report counts records and lines from 1, and bytes from 0.
