@@ -62,7 +62,7 @@ These are proved for a single record, against the description of the format in s
 
 These are only tested:
 
-- A record comes back from text intact. That's tried on generated records, on 50,000 that an
+- A record comes back from text intact. That's tried on generated records, on 5,000 that an
   independent writer packed, and on the largest ones. Escaping is tried on every Unicode character.
 - The checks on the characters of a leader and a tag, on indicators and subfield codes, and for
   MARC-8. The proofs take those as part of what "well-formed" means.
