@@ -3,6 +3,46 @@
 // can't change both.
 import ./record { Field, Leader, Record }
 
+pub spec fn is_printable_ascii(bytes: [u8]) -> Bool {
+  every byte in bytes { 0x20 <= byte <= 0x7e }
+}
+
+// A leader's length and base address aren't looked at here.
+pub spec fn is_leader(bytes: [u8]) -> Bool {
+  bytes.size == 24
+    and is_printable_ascii(bytes)
+    and bytes[10..12] == "22".bytes
+    and bytes[20..] == "4500".bytes
+}
+
+pub spec fn is_tag(bytes: [u8]) -> Bool {
+  bytes.size == 3 and every byte in bytes { byte is '0'..='9' | 'A'..='Z' | 'a'..='z' }
+}
+
+// A control field (00X) has no subfields. Any other is two indicators, and then its subfields.
+pub spec fn is_field(tag: [u8], content: [u8]) -> Bool {
+  parts = content.parts(0x1f)
+  is_tag(tag)
+    and not content.has(0x1d)
+    and not content.has(0x1e)
+    and if tag[0] == '0' and tag[1] == '0' {
+      parts.size == 1
+    } else {
+      are_indicators(parts[0]) and every i in 1..parts.size { is_subfield(parts[i]) }
+    }
+}
+
+pub spec fn are_indicators(bytes: [u8]) -> Bool { bytes.size == 2 and is_printable_ascii(bytes) }
+
+// A code, which can't be a space, and then a value that may be empty.
+pub spec fn is_subfield(bytes: [u8]) -> Bool { bytes.size > 0 and 0x21 <= bytes[0] <= 0x7e }
+
+// Leader/09 is `a` for UTF-8. Otherwise it's MARC-8, and only ASCII with no escape is supported.
+pub spec fn is_encoded_for(leader: Leader, content: [u8]) -> Bool {
+  is_utf8(content)
+    and (leader.kind[4] == 'a' or every byte in content { byte <= 0x7f and byte != 0x1b })
+}
+
 pub spec fn data_size(fields: [Field]) -> Int { fields.sum(field => field.content.size + 1) }
 
 // Four digits have to hold each field's length, and five the record's.

@@ -29,10 +29,13 @@ pub type Leader {
   pub readonly kind: List<u8>,  // 05-09: status, type, level, type of control and character coding
   pub readonly form: List<u8>,  // 17-19: encoding level, cataloging form and multipart level
 } where kind.size == 5, form.size == 3
-  claim @kind.all(is_printable) and @form.all(is_printable)
+  claim layout.is_printable_ascii(@kind) and layout.is_printable_ascii(@form)
 
 // Reads a whole leader, and ignores its record length and its base address.
 pub fn Leader.new(bytes: [u8]) -> Leader {
+  claim succeeds == layout.is_leader(bytes)
+  claim if succeeds { result.kind == bytes[5..10] and result.form == bytes[17..20] }
+
   if bytes.size != leader_size or not bytes.all(is_printable) { fail Flaw.leader_length }
   if bytes[10..12] != "22".bytes or bytes[20..] != "4500".bytes { fail Flaw.leader_layout }
   Leader { kind: bytes[5..10], form: bytes[17..20] }
@@ -54,7 +57,12 @@ pub fn Leader.is_unicode(self) -> Bool { @kind[4] == 'a' }
 // Local systems use letters as well as digits, as in CAT.
 pub type Tag = Text where it.size == 3, it.bytes.all(byte => byte.is_digit() or byte.is_letter())
 
-pub fn parse_tag(bytes: [u8]) -> Tag? { Tag.of(try bytes.utf8()) }
+pub fn parse_tag(bytes: [u8]) -> Tag? {
+  claim (result is not none) == layout.is_tag(bytes)
+  claim if result is some(tag) { tag.bytes == bytes }
+
+  Tag.of(try bytes.utf8())
+}
 
 // A control field has no indicators and no subfields.
 pub fn is_control(tag: Tag) -> Bool { tag.starts_with("00") }
@@ -62,7 +70,7 @@ pub fn is_control(tag: Tag) -> Bool { tag.starts_with("00") }
 // A data field's content is its two indicators, and then a delimiter, a one-byte code and a value
 // for each subfield. The content leaves out the field's terminator.
 pub type Field { pub readonly tag: Tag, pub readonly content: Text }
-  claim structure_flaw(@tag, @content) is none
+  claim layout.is_field(@tag, @content)
 
   // Nothing in a field can end it, or its record, early.
   claim every byte in @content.bytes { byte != 0x1d and byte != 0x1e }
@@ -72,6 +80,7 @@ pub fn Field.new(leader: Leader, tag: Tag, content: [u8]) -> Field {
     result.tag == tag and result.content.bytes == content and leader.can_hold(content)
   }
 
+  claim succeeds == (layout.is_field(tag, content) and layout.is_encoded_for(leader, content))
   claim every field: Field {
     if field.tag == tag and field.content.bytes == content and leader.can_hold(content) { succeeds }
   }
@@ -85,10 +94,16 @@ pub fn Field.new(leader: Leader, tag: Tag, content: [u8]) -> Field {
 
 // Plain ASCII is all that MARC-8 and UTF-8 have in common.
 pub fn Leader.can_hold(self, content: [u8]) -> Bool {
+  claim if is_utf8(content) { result == layout.is_encoded_for(self, content) }
+
   @is_unicode() or content.all(byte => byte < 0x80 and byte != escape)
 }
 
 fn structure_flaw(tag: Tag, content: [u8]) -> Flaw? {
+  claim (result is none) == layout.is_field(tag, content)
+
+  proof codes_follow_delimiters(content)
+
   if content.has(field_terminator) or content.has(record_terminator) { return :terminator }
   if is_control(tag) {
     return if content.has(subfield_delimiter) { :delimiter } else { none }
@@ -103,6 +118,18 @@ fn structure_flaw(tag: Tag, content: [u8]) -> Flaw? {
   }
 
   none
+}
+
+// The layout looks at the parts between the delimiters, and the check at the byte after each one.
+proof fn codes_follow_delimiters(content: [u8]) {
+  decreases content.size
+
+  spec parts = content.parts(0x1f)
+  claim (every i in 1..parts.size { layout.is_subfield(parts[i]) })
+    == every at in 0..content.size { content[at] != 0x1f or layout.is_subfield(content[at + 1..]) }
+
+  end = content.find_or_end(0x1f)
+  if end < content.size { codes_follow_delimiters(content[end + 1..]) }
 }
 
 pub data Record { leader: Leader, fields: List<Field> }

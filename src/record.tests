@@ -35,6 +35,17 @@ test "a field's structure is checked" {
   expect Field(unicode_leader(), "001", [0xe2, 'e']) fails :not_utf8
 }
 
+test "indicators and codes stop at the ends of printable ASCII" {
+  expect field("245", " ~|!|~").content == " ~\u{1f}!\u{1f}~"
+  expect field("245", each("\u{7f}0", "1\u{7f}", "\t0", "1\u{1c}")) fails :indicators
+  expect field("245", each("10|\u{7f}", "10|a|\tb")) fails :subfield_code
+}
+
+test "only a tag that begins with 00 is a control field" {
+  expect field(each<Tag>("000", "009", "00A"), "x").content == "x"
+  expect field(each<Tag>("010", "100", "A00"), "x") fails :indicators
+}
+
 test "a MARC-8 record can hold only plain ASCII" {
   leader = Leader("00000nam  2200000 i 4500")
   expect Field(leader, "001", "plain").content == "plain"
