@@ -19,8 +19,13 @@ pub fn Entry.overlaps(self, other: Entry) -> Bool {
   max(@start, other.start) < min(@end(), other.end())
 }
 
+pub spec fn past_the_end(entries: [Entry], data_size: Int) -> List<Entry> {
+  entries.filter(entry => entry.start + entry.length > data_size)
+}
+
 // `data_size` is the number of bytes between the base address and the record terminator.
 pub fn overrunning(entries: [Entry], data_size: Size) -> List<Entry> {
+  claim result == past_the_end(entries, data_size)
   claim every entry in entries {
     result.has(entry) == (entry.start + entry.length > data_size)
   }
@@ -35,8 +40,14 @@ pub spec fn shares_a_byte(entries: [Entry], index: Int) -> Bool {
     and any other in 0..entries.size { other != index and entries[index].overlaps(entries[other]) }
 }
 
+// This goes by position, since a directory can have the same entry twice.
+pub spec fn sharing_a_byte(entries: [Entry]) -> List<Entry> {
+  range_list(0, entries.size).filter(i => shares_a_byte(entries, i)).map(i => entries[i])
+}
+
 // Returns each entry that shares a byte with another, in the directory's order.
 pub fn overlapping(entries: [Entry]) -> List<Entry> {
+  claim result == sharing_a_byte(entries)
   claim every index, entry in entries {
     if shares_a_byte(entries, index) { result.has(entry) }
   }

@@ -1,8 +1,9 @@
 // The exchange format. A record is its leader, its directory, a field terminator, its fields and a
 // record terminator. Each field ends with a field terminator, which its length counts. Its start is
 // counted from the base address, which is where the first field's data can begin.
-import ./directory { Entry, FieldLength, overlapping, overrunning }
-import ./layout { data_size, entry_at, fits, has_leader, is_stored_in, length_at }
+import ./directory { Entry, FieldLength, overlapping, overrunning, past_the_end, sharing_a_byte }
+import ./directory { shares_a_byte }
+import ./layout { data_size, entry_at, fits, has_leader, is_leader, is_stored_in, length_at }
 import ./layout { lists_field, start_at }
 import ./record { Address, Field, Flaw, Leader, Record, Tag, parse_tag }
 import ./record { field_terminator, leader_size, record_terminator }
@@ -93,6 +94,30 @@ pub type Problem =
 // One fault often causes several problems, as when a record is cut short.
 pub data Damaged { problems: List<Problem> }
 
+// True if exactly these entries are said to overlap, and exactly these to run past the end.
+spec fn names(problems: [Problem], overlaps: [Entry], overruns: [Entry]) -> Bool {
+  problems.flat_map(problem => if problem is :overlap(entries) { entries } else { [] }) == overlaps
+    and problems.flat_map(problem => if problem is :overrun(entries) { entries } else { [] })
+      == overruns
+}
+
+// True if `bytes` begins with a leader and a directory of these entries, whatever follows them.
+spec fn is_directory_of(bytes: [u8], entries: [Entry]) -> Bool {
+  base = 24 + 12 * entries.size + 1
+  base <= bytes.size
+    and is_leader(bytes[..24])
+    and bytes[..5].parse_digits(10) is not none
+    and bytes[12..17].parse_digits(10) == some(base)
+    and bytes[base - 1] == 0x1e
+    and every i in 0..entries.size { is_entry(bytes[24..base - 1], i, entries[i]) }
+}
+
+// The data ends at the record terminator, or where the record was cut short.
+spec fn room_for_data(bytes: [u8], entry_count: Int) -> Int {
+  end = if bytes.last() == some(0x1d) { bytes.size - 1 } else { bytes.size }
+  end - (24 + 12 * entry_count + 1)
+}
+
 fn damaged(problem: Problem) -> Damaged { Damaged { problems: [problem] } }
 
 // `unused_bytes` counts the data that belongs to no field.
@@ -108,18 +133,45 @@ pub fn decode(bytes: [u8]) -> Decoded {
     if is_stored_in(stored, bytes) { succeeds and result.record == stored }
   }
 
+  // A failure names all the entries at fault, in order, and no others.
+  claim every listed: List<Entry> {
+    if is_directory_of(bytes, listed) {
+      overlaps = sharing_a_byte(listed)
+      overruns = past_the_end(listed, room_for_data(bytes, listed.size))
+      if fails damage {
+        names(damage.problems, overlaps, overruns)
+      } else {
+        overlaps + overruns == []
+      }
+    }
+  }
+
+  claim if fails damage and not any listed: List<Entry> { is_directory_of(bytes, listed) } {
+    names(damage.problems, [], [])
+  }
+
   header = read_header(bytes)
   entries = read_directory(bytes, header.base)
   is_terminated = bytes[bytes.size - 1] == record_terminator
   data = bytes[header.base..if is_terminated { bytes.size - 1 } else { bytes.size }]
 
+  prove is_directory_of(bytes, entries)
+  prove every listed: List<Entry> {
+    if is_directory_of(bytes, listed) { listed == entries }
+  }
+
+  prove every stored: Record {
+    if is_stored_in(stored, bytes) {
+      every i in 0..entries.size {
+        not shares_a_byte(entries, i) and entries[i].end() <= data.size
+      }
+    }
+  }
+
   var problems = List<Problem>()
   if not is_terminated { problems.push(:unterminated_record) }
   if header.length != bytes.size { problems.push(:record_length(header.length, bytes.size)) }
-  overlaps = overlapping(entries)
-  if not overlaps.is_empty() { problems.push(:overlap(overlaps)) }
-  overruns = overrunning(entries, data.size)
-  if not overruns.is_empty() { problems.push(:overrun(overruns)) }
+  add_entries_at_fault(edit problems, entries, data.size)
   if not problems.is_empty() { fail Damaged { problems } }
 
   fields = entries.map(entry => read_field(header.leader, data, entry))
@@ -127,6 +179,20 @@ pub fn decode(bytes: [u8]) -> Decoded {
     record: Record { leader: header.leader, fields },
     unused_bytes: data.size - entries.sum(entry => entry.length),
   }
+}
+
+fn add_entries_at_fault(edit problems: List<Problem>, entries: [Entry], room: Size) {
+  proved require names(problems, [], [])
+  claim names(problems, sharing_a_byte(entries), past_the_end(entries, room))
+  claim problems.is_empty()
+    == ((old problems).is_empty()
+      and overlapping(entries).is_empty()
+      and overrunning(entries, room).is_empty())
+
+  overlaps = overlapping(entries)
+  if not overlaps.is_empty() { problems.push(:overlap(overlaps)) }
+  overruns = overrunning(entries, room)
+  if not overruns.is_empty() { problems.push(:overrun(overruns)) }
 }
 
 pub proof fn reading_undoes_writing(record: Record) {
@@ -151,6 +217,13 @@ fn read_header(bytes: [u8]) -> Header {
     }
   }
 
+  claim succeeds
+    == (bytes.size >= 24
+      and is_leader(bytes[..24])
+      and bytes[..5].parse_digits(10) is not none
+      and bytes[12..17].parse_digits(10) is not none)
+  claim if fails damage { names(damage.problems, [], []) }
+
   if bytes.size < leader_size { fail damaged(:no_leader) }
   length = bytes[..5].parse_digits(10) else fail damaged(:no_leader)
   leader = Leader(bytes[..leader_size]) catch flaw { fail damaged(:leader(flaw)) }
@@ -170,6 +243,14 @@ fn read_directory(bytes: [u8], base: Address) -> List<Entry> {
   claim every stored: Record {
     if is_stored_in(stored, bytes) and base == 25 + 12 * stored.fields.size { succeeds }
   }
+
+  claim every listed: List<Entry> {
+    if is_directory_of(bytes, listed) and base == 25 + 12 * listed.size {
+      succeeds and result == listed
+    }
+  }
+
+  claim if fails damage { names(damage.problems, [], []) }
 
   if base <= leader_size or base > bytes.size { fail damaged(:base_address) }
   listing = bytes[leader_size..base - 1]
@@ -225,6 +306,8 @@ fn read_field(leader: Leader, data: [u8], entry: Entry) -> Field {
       succeeds and result == field
     }
   }
+
+  claim if fails damage { names(damage.problems, [], []) }
 
   if entry.length == 0 or data[entry.end() - 1] != field_terminator {
     fail damaged(:unterminated_field(entry.tag))
