@@ -39,6 +39,28 @@ test "a record comes back from text intact and in order" (plans: List<FieldPlan>
   expect text.lines().count(line => begins_record(line)) == 1
 }
 
+// test/catalog.py tries every other character too.
+test "a character that might be trimmed survives at the end of a line" {
+  for number in 0..=0xffff {
+    character = Char.of(u32(number)) else continue
+    if number <= 0xff or character.is_space() or number == 0xfeff {
+      if character is '\u{1d}'..='\u{1f}' | '|' { continue }
+      original = record_of([field("008", "{character}"), field("500", "  |ax{character}")])
+      expect parsed(format(original)) == original
+    }
+  }
+}
+
+test "any printable character can be in a leader, an indicator or a code" {
+  for number in 0x20..=0x7e {
+    mark = "{Char(u8(number))}"
+    leader = Leader("00000{mark.repeat(5)}2200000{mark.repeat(3)}4500")
+    subfields = if mark == " " { "" } else { "\u{1f}{mark}x\u{1f}{mark}" }
+    original = Record { leader, fields: [Field(leader, "500", "{mark}{mark}{subfields}")] }
+    expect parsed(format(original)) == original
+  }
+}
+
 test "what an editor adds is ignored, and a space will do for a #" {
   text = "\u{feff}LEADER 12345nam a2254321 i 4500 \r\n001 b1\t\r\n245 10 $a Les Misérables  \r\n"
   expect parsed(text + "100 1  $a Hugo\r\n \r\n\r\n") == novel()

@@ -67,6 +67,12 @@ assert len(longest) == len(pack(most)) == 99999
 assert round_trip((longest + pack(most)) * 20) == (longest + pack(most)) * 20
 assert round_trip(pack(most, range(7689, -1, -1)) * 5) == pack(most) * 5
 
+# Every character survives at both ends of a value, and so at the end of a line, which is trimmed.
+characters = [chr(n).encode() for n in range(0x110000) if not (0x1D <= n <= 0x1F or 0xD800 <= n <= 0xDFFF)]
+edges = [field for c in characters for field in [(b"008", c), (b"500", b"  \x1fa%s\x1fb%sx%s" % (c, c, c))]]
+every_edge = b"".join(pack(edges[at:at + 2000]) for at in range(0, len(edges), 2000))
+assert round_trip(every_edge) == every_edge
+
 # One entry of every other record is moved, and the tags at fault are found from sets of bytes.
 damaged, expected = [], []
 for number, fields in enumerate(catalog[:2000], 1):
