@@ -1,9 +1,22 @@
 // Converts a stream a record at a time. A bad record is reported on standard error and skipped.
 import io
 import ./iso2709
+import ./layout { is_stored_in }
 import ./messages
 import ./notation
-import ./record { record_terminator }
+import ./record { Record, record_terminator }
+
+// A well-formed record that goes to text and back has the same leader, and the same fields in
+// order.
+pub proof fn comes_back_from_text(record: Record, bytes: [u8]) {
+  require is_stored_in(record, bytes)
+
+  spec text = notation.format(iso2709.decode(bytes).record)
+  claim is_stored_in(record, iso2709.encode(notation.parse(text.bytes.line_list())))
+
+  iso2709.well_formed_fits(record, bytes)
+  notation.parsing_undoes_formatting(record)
+}
 
 pub data Tally { converted: Int = 0, skipped: Int = 0 }
 

@@ -1,10 +1,12 @@
 // The exchange format. A record is its leader, its directory, a field terminator, its fields and a
 // record terminator. Each field ends with a field terminator, which its length counts. Its start is
 // counted from the base address, which is where the first field's data can begin.
+part proofs/iso2709
+
 import ./directory { Entry, FieldLength, overlapping, overrunning, past_the_end, sharing_a_byte }
 import ./directory { shares_a_byte }
 import ./layout { data_size, entry_at, fits, has_leader, is_leader, is_stored_in, length_at }
-import ./layout { lists_field, start_at }
+import ./layout { end_at, lists_field, lists_fields, start_at }
 import ./record { Address, Field, Flaw, Leader, Record, Tag, parse_tag }
 import ./record { field_terminator, leader_size, record_terminator }
 
@@ -199,6 +201,15 @@ pub proof fn reading_undoes_writing(record: Record) {
   require fits(record)
 
   claim decode(encode(record)).record == record
+}
+
+// So a record that was read is never too long to write again.
+pub proof fn well_formed_fits(record: Record, bytes: [u8]) {
+  require is_stored_in(record, bytes)
+  claim fits(record)
+
+  base = 25 + 12 * record.fields.size
+  fields_take_no_more(bytes[24..base - 1], bytes[base..bytes.size - 1], record.fields)
 }
 
 data Header { leader: Leader, length: Address, base: Address }

@@ -6,19 +6,33 @@
 //
 // The spaces around each subfield's label are required, so that a price such as $12.99 is refused
 // and isn't taken for subfield 1.
-import ./escapes { add_escaped, unescape }
+part proofs/notation
+
+import ./escapes {
+  add_escaped, escaped_is_tidy, escaped_reads_back, is_tidy, unescape, with_escapes,
+}
+import ./escapes { reads_back_before, without_escapes }
+import ./layout { is_subfield }
 import ./record { Field, Flaw, Leader, Record, Tag, is_control, parse_tag, subfield_delimiter }
 
 // This is longer than a tag, so no field can be mistaken for a leader.
 const leader_word = "LEADER"
 
 pub fn format(record: Record) -> Text {
+  claim never panics
+  claim result.bytes == with_line_feeds(lines_of(record))
+
   // The length and the base address would be out of date after an edit, so they're left as zeros.
   leader = record.leader.bytes(0, 0).into_text() else panic("a leader is ASCII")
   var out = "{leader_word} "
   add_escaped(edit out, leader, :coded)
   out.push('\n')
-  for field in record.fields {
+  for done, field in record.fields {
+    invariant out.bytes
+      == leader_text(record.leader)
+        + "\n".bytes
+        + with_line_feeds(record.fields[..done].map(field_text))
+
     out.add(field.tag)
     if not field.content.is_empty() { out.push(' ') }
     add_content(edit out, field)
@@ -31,9 +45,15 @@ pub fn format(record: Record) -> Text {
 
 // A control field is all coded data. In a data field, that's just the indicators.
 fn add_content(edit out: Text, field: Field) {
+  claim out.bytes == (old out).bytes + content_text(field.content)
+
   (coded, subfields) = field.content.cut('\u{1f}')
   add_escaped(edit out, coded, :coded)
   for subfield in (subfields else return).split('\u{1f}') {
+    invariant every rest in _rest.remaining() { is_subfield(rest) }
+    invariant out.bytes + labeled_text(_rest.remaining())
+      == (old out).bytes + content_text(field.content)
+
     out.add(" $")
     add_escaped(edit out, subfield[..1], :prose)
     if subfield.size > 1 { out.push(' ') }
@@ -62,13 +82,26 @@ fn visible_part(line: [u8]) -> [u8] { (line.strip_prefix("\u{feff}") else line).
 
 pub fn is_blank(line: [u8]) -> Bool { visible_part(line).is_empty() }
 
-pub fn begins_record(line: [u8]) -> Bool { visible_part(line).starts_with(leader_word) }
+pub fn begins_record(line: [u8]) -> Bool {
+  claim if is_plain(line) { result == line.starts_with("LEADER") }
+
+  visible_part(line).starts_with(leader_word)
+}
 
 // `lines` runs up to the next line that begins a record. If this succeeds, field i is on line
 // i + 1.
 pub fn parse(lines: [List<u8>]) -> Record {
   require lines.size > 0
   claim never panics
+  claim every record: Record {
+    if lines == lines_of(record) { succeeds and result == record }
+  }
+
+  prove every record: Record {
+    if lines == lines_of(record) { has_plain_lines(record) }
+  } by {
+    lines_are_plain(record)
+  }
 
   leader = parse_leader(visible_part(lines[0])) catch problem {
     fail Unreadable { mistakes: [Mistake { line: 0, problem }] }
@@ -76,6 +109,12 @@ pub fn parse(lines: [List<u8>]) -> Record {
 
   var fields = List<Field>(), mistakes = List<Mistake>()
   for line in 1..lines.size {
+    invariant every record: Record {
+      if lines == lines_of(record) {
+        mistakes.is_empty() and fields == record.fields[..min(line - 1, record.fields.size)]
+      }
+    }
+
     if is_blank(lines[line]) { continue }
 
     // Either the blank line is a slip, or the next record has lost its leader. A wrong guess would
@@ -95,7 +134,27 @@ pub fn parse(lines: [List<u8>]) -> Record {
   Record { leader, fields }
 }
 
+pub proof fn parsing_undoes_formatting(record: Record) {
+  spec lines = format(record).bytes.line_list()
+  claim parse(lines) == record
+
+  // No field can be taken for the start of another record.
+  claim every i, line in lines { begins_record(line) == (i == 0) }
+
+  lines_are_plain(record)
+  splits_into_lines(lines_of(record))
+  prove lines == lines_of(record)
+  prove every field in record.fields { field_text(field).get(3) is none | some(' ') }
+}
+
 fn parse_leader(line: [u8]) -> Leader {
+  claim every leader: Leader {
+    if line == leader_text(leader) { succeeds and result == leader }
+  } by {
+    escaped_reads_back(unsized(leader), :coded)
+    escaped_is_tidy(unsized(leader), :coded)
+  }
+
   spelled = line.strip_prefix("{leader_word} ") else fail Problem.no_leader
   text = spelled.utf8() else fail Problem.not_utf8
   bytes = unescape(text, :coded) else fail Problem.escape
@@ -103,14 +162,40 @@ fn parse_leader(line: [u8]) -> Leader {
 }
 
 fn parse_field(leader: Leader, line: [u8]) -> Field {
+  claim every field: Field {
+    if line == field_text(field) and leader.can_hold(field.content) { succeeds and result == field }
+  } by {
+    field_text_is_tidy(field)
+    content_reads_back(field)
+  }
+
   text = line.utf8() else fail Problem.not_utf8
   (name, rest) = text.cut(' ')
   tag = parse_tag(name) else fail Problem.no_tag
-  parts = (rest else "").split('$').list()
+  content = parse_content(tag, (rest else "").split('$').list())
+  Field(leader, tag, content) catch flaw { fail Problem.field(tag, flaw) }
+}
+
+// `parts` is the text after the tag, split at each $.
+fn parse_content(tag: Tag, parts: [Str]) -> List<u8> {
+  claim every field: Field {
+    if field.tag == tag and are_parts_of(parts, field) {
+      succeeds and result == field.content.bytes
+    }
+  } by {
+    parts_rejoin(field.content, field.content.bytes.parts(0x1f), [0x1f])
+  }
+
   if is_control(tag) and parts.size > 1 { fail Problem.stray_dollar(tag) }
 
   var content = List<u8>()
   for index, part in parts {
+    invariant every field: Field {
+      if field.tag == tag and are_parts_of(parts, field) {
+        content == field.content.bytes.parts(0x1f)[..index].join([0x1f])
+      }
+    }
+
     is_last = index == parts.size - 1
     spelled = if is_last {
       part
@@ -123,11 +208,17 @@ fn parse_field(leader: Leader, line: [u8]) -> Field {
     if index == 0 { content.extend(plain) } else { add_subfield(edit content, tag, plain) }
   }
 
-  Field(leader, tag, content) catch flaw { fail Problem.field(tag, flaw) }
+  content
 }
 
 // `labeled` is what follows a $: a code alone, or a code, a space and a value.
 fn add_subfield(edit content: List<u8>, tag: Tag, labeled: [u8]) {
+  claim every subfield: List<u8> {
+    if is_subfield(subfield) and labeled == with_gap(subfield) {
+      succeeds and content == old content + [0x1f] + subfield
+    }
+  }
+
   (code, value) = labeled.cut(' ')
   if code.size != 1 { fail Problem.stray_dollar(tag) }
   content.push(subfield_delimiter)

@@ -69,7 +69,14 @@ pub proof fn escaped_reads_back(text: [u8], style: Style) {
   require is_utf8(text)
   claim without_escapes(with_escapes(text, style), style) == some(text)
 
-  rest_reads_back(text, style, true)
+  reads_back_before(text, style, [], [])
+}
+
+pub proof fn reads_back_before(text: [u8], style: Style, tail: [u8], read: [u8]) {
+  require is_utf8(text), without_escapes(tail, style) == some(read)
+  claim without_escapes(with_escapes(text, style) + tail, style) == some(text + read)
+
+  rest_reads_back(text, style, true, tail, read)
 }
 
 // True if an editor leaves this alone: it's all on one line, with nothing at its end to trim.
@@ -116,22 +123,22 @@ proof fn spelling_is_tidy(character: Char, style: Style, is_at_edge: Bool) {
   utf8_one(Int(character))
 }
 
-proof fn rest_reads_back(text: [u8], style: Style, is_start: Bool) {
-  require is_utf8(text)
+proof fn rest_reads_back(text: [u8], style: Style, is_start: Bool, tail: [u8], read: [u8]) {
+  require is_utf8(text), without_escapes(tail, style) == some(read)
   decreases text.size
-  claim without_escapes(escaped_rest(text, style, is_start), style) == some(text)
+  claim without_escapes(escaped_rest(text, style, is_start) + tail, style) == some(text + read)
 
   if text.size > 0 {
     utf8_rest(text)
     rest = text[utf8_width(text[0])..]
-    rest_reads_back(rest, style, false)
+    rest_reads_back(rest, style, false, tail, read)
     prove utf8_of(utf8_point(text, 0)) == text[..utf8_width(text[0])]
     spelling_reads_back(
       Char(u32(utf8_point(text, 0))),
       style,
       is_start or text.size == 1,
-      escaped_rest(rest, style, false),
-      rest,
+      escaped_rest(rest, style, false) + tail,
+      rest + read,
     )
   }
 }

@@ -1,0 +1,163 @@
+// The lines that spell a record, and why they read back. None of this runs.
+part of notation
+
+spec fn lines_of(record: Record) -> [[u8]] {
+  [leader_text(record.leader)] + record.fields.map(field_text) + [[]]
+}
+
+spec fn with_line_feeds(lines: [[u8]]) -> [u8] { lines.flat_map(line => line + ['\n']) }
+
+spec fn leader_text(leader: Leader) -> [u8] {
+  "LEADER ".bytes + with_escapes(unsized(leader), :coded)
+}
+
+spec fn unsized(leader: Leader) -> [u8] {
+  "00000".bytes + leader.kind + "2200000".bytes + leader.form + "4500".bytes
+}
+
+spec fn field_text(field: Field) -> [u8] {
+  field.tag.bytes + if field.content.size == 0 { [] } else { [' '] + content_text(field.content) }
+}
+
+spec fn content_text(content: [u8]) -> [u8] {
+  parts = content.parts(0x1f)
+  with_escapes(parts[0], :coded) + labeled_text(parts[1..])
+}
+
+spec fn labeled_text(subfields: [[u8]]) -> [u8] {
+  subfields.flat_map(subfield => " $".bytes + subfield_text(subfield))
+}
+
+spec fn subfield_text(subfield: [u8]) -> [u8] {
+  if subfield.size <= 1 { return with_escapes(subfield, :prose) }
+  with_escapes(subfield[..1], :prose) + [' '] + with_escapes(subfield[1..], :prose)
+}
+
+// A subfield's text, once its escapes have been read.
+spec fn with_gap(subfield: [u8]) -> [u8] {
+  if subfield.size <= 1 { subfield } else { subfield[..1] + [' '] + subfield[1..] }
+}
+
+// True if each piece of text reads as the field's part at that position. All but the last end with
+// the space that comes before the next $.
+spec fn are_parts_of(texts: [Str], field: Field) -> Bool {
+  parts = field.content.bytes.parts(0x1f)
+  texts.size == parts.size and every i in 0..parts.size { reads_as_part(texts[i], parts, i) }
+}
+
+spec fn reads_as_part(text: [u8], parts: [[u8]], i: Int) -> Bool {
+  part = parts.get(i) else return false
+  trimmed = if i == parts.size - 1 { some(text) } else { text.strip_suffix(" ") }
+  spelled = trimmed else return false
+  if i == 0 {
+    without_escapes(spelled, :coded) == some(part)
+  } else {
+    without_escapes(spelled, :prose) == some(with_gap(part))
+  }
+}
+
+// True if reading a line trims nothing from it, and doesn't take it for a blank one.
+spec fn is_plain(line: [u8]) -> Bool { is_tidy(line) and line.size > 0 and line[0] < 0x80 }
+
+spec fn has_plain_lines(record: Record) -> Bool {
+  is_plain(leader_text(record.leader))
+    and every field in record.fields { is_plain(field_text(field)) }
+}
+
+proof fn lines_are_plain(record: Record) {
+  claim has_plain_lines(record)
+
+  escaped_is_tidy(unsized(record.leader), :coded)
+  prove every field in record.fields { is_plain(field_text(field)) } by {
+    field_text_is_tidy(field)
+  }
+}
+
+proof fn field_text_is_tidy(field: Field) {
+  claim is_plain(field_text(field))
+
+  parts = field.content.bytes.parts(0x1f)
+  prove every part in parts { is_utf8(part) }
+  escaped_is_tidy(parts[0], :coded)
+  labels_are_tidy(parts[1..])
+}
+
+proof fn labels_are_tidy(subfields: [[u8]]) {
+  require every subfield in subfields { is_utf8(subfield) and is_subfield(subfield) }
+  decreases subfields.size
+  claim is_tidy(labeled_text(subfields))
+
+  if subfields.size > 0 {
+    subfield_reads_back(subfields[0])
+    labels_are_tidy(subfields[1..])
+    prove labeled_text(subfields)
+      == " $".bytes + subfield_text(subfields[0]) + labeled_text(subfields[1..])
+  }
+}
+
+proof fn subfield_reads_back(subfield: [u8]) {
+  require is_utf8(subfield), is_subfield(subfield)
+
+  spec text = subfield_text(subfield)
+  claim is_tidy(text) and text.size > 0 and not text.has('$')
+  claim without_escapes(text, :prose) == some(with_gap(subfield))
+
+  escaped_is_tidy(subfield[..1], :prose)
+  escaped_is_tidy(subfield[1..], :prose)
+  escaped_reads_back(subfield[..1], :prose)
+  escaped_reads_back(subfield[1..], :prose)
+  if subfield.size > 1 {
+    value = [' '] + with_escapes(subfield[1..], :prose)
+    prove without_escapes(value, :prose) == some([' '] + subfield[1..])
+    reads_back_before(subfield[..1], :prose, value, [' '] + subfield[1..])
+  }
+}
+
+proof fn content_reads_back(field: Field) {
+  spec parts = field.content.bytes.parts(0x1f)
+  spec texts = content_text(field.content).parts('$')
+  claim texts.size == parts.size and every i in 0..parts.size { reads_as_part(texts[i], parts, i) }
+
+  prove every part in parts { is_utf8(part) }
+  escaped_is_tidy(parts[0], :coded)
+  escaped_reads_back(parts[0], :coded)
+  prove every subfield in parts[1..] {
+    not subfield_text(subfield).has('$')
+      and without_escapes(subfield_text(subfield), :prose) == some(with_gap(subfield))
+  } by {
+    subfield_reads_back(subfield)
+  }
+
+  splits_at_labels(with_escapes(parts[0], :coded), parts[1..])
+}
+
+proof fn splits_at_labels(head: [u8], subfields: [[u8]]) {
+  require not head.has('$'), every subfield in subfields { not subfield_text(subfield).has('$') }
+  decreases subfields.size
+
+  spec texts = (head + labeled_text(subfields)).parts('$')
+  claim texts.size == subfields.size + 1
+  claim every i in 0..texts.size {
+    texts[i]
+      == (if i == 0 { head } else { subfield_text(subfields[i - 1]) })
+        + if i == subfields.size { [] } else { [' '] }
+  }
+
+  if subfields.size > 0 {
+    rest = subfield_text(subfields[0]) + labeled_text(subfields[1..])
+    splits_at_labels(subfield_text(subfields[0]), subfields[1..])
+    prove head + labeled_text(subfields) == head + [' '] + ['$'] + rest
+    parts_join(head + [' '], '$', rest)
+  }
+}
+
+proof fn splits_into_lines(lines: [[u8]]) {
+  require every line in lines { is_tidy(line) }
+  decreases lines.size
+  claim with_line_feeds(lines).line_list() == lines
+
+  if lines.size > 0 {
+    splits_into_lines(lines[1..])
+    prove with_line_feeds(lines) == lines[0] + ['\n'] + with_line_feeds(lines[1..])
+  }
+}
