@@ -32,6 +32,7 @@
 - A tag is three ASCII letters or digits, an indicator is any printable ASCII, and a subfield code is
   the same but not a space. A record may have no fields, a field no subfields, and a value no text.
 - In text, a blank line that's followed by anything but a LEADER line refuses the record above it
-  too, since guessing could cut a record short or merge two.
+  too, since guessing could cut a record short or merge two. Each such line is reported, but
+  under that record's number, since only a LEADER line begins a record in the count.
 - Text may have CR LF line endings and byte-order marks, and a space may be typed for a `#`.
 - A report counts records and lines from 1, and bytes from 0.

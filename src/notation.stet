@@ -97,6 +97,25 @@ pub fn parse(lines: [List<u8>]) -> Record {
     if lines == lines_of(record) { succeeds and result == record }
   }
 
+  // No line is passed over: it's blank, or it's the next field, or the record is refused.
+  claim if succeeds {
+    result.fields.size < lines.size and every line in 1..lines.size {
+      if result.fields.get(line - 1) is some(field) {
+        parse_field(result.leader, visible_part(lines[line])) == field
+      } else {
+        is_blank(lines[line])
+      }
+    }
+  }
+
+  // A refusal has a reason, and names each line that could be the start of another record.
+  claim if fails unreadable { not unreadable.mistakes.is_empty() }
+  claim every line in 1..lines.size {
+    if is_blank(lines[line - 1]) and not is_blank(lines[line]) {
+      fails unreadable and unreadable.mistakes.any(mistake => mistake.line == line)
+    }
+  }
+
   prove every record: Record {
     if lines == lines_of(record) { has_plain_lines(record) }
   } by {
@@ -104,7 +123,9 @@ pub fn parse(lines: [List<u8>]) -> Record {
   }
 
   leader = parse_leader(visible_part(lines[0])) catch problem {
-    fail Unreadable { mistakes: [Mistake { line: 0, problem }] }
+    var mistakes: List<Mistake> = [Mistake { line: 0, problem }]
+    add_lost_leaders(edit mistakes, lines)
+    fail Unreadable { mistakes }
   }
 
   var fields = List<Field>(), mistakes = List<Mistake>()
@@ -115,12 +136,23 @@ pub fn parse(lines: [List<u8>]) -> Record {
       }
     }
 
+    invariant every i in 1..line { is_blank(lines[i]) or not is_blank(lines[i - 1]) }
+    invariant if mistakes.is_empty() {
+      fields.size < line and every i in 1..line {
+        if fields.get(i - 1) is some(field) {
+          not is_blank(lines[i]) and parse_field(leader, visible_part(lines[i])) == field
+        } else {
+          is_blank(lines[i])
+        }
+      }
+    }
+
     if is_blank(lines[line]) { continue }
 
     // Either the blank line is a slip, or the next record has lost its leader. A wrong guess would
     // cut a record short or merge two.
     if is_blank(lines[line - 1]) {
-      mistakes.push(Mistake { line, problem: :after_blank_line })
+      add_lost_leaders(edit mistakes, lines)
       break
     }
 
@@ -132,6 +164,15 @@ pub fn parse(lines: [List<u8>]) -> Record {
 
   if not mistakes.is_empty() { fail Unreadable { mistakes } }
   Record { leader, fields }
+}
+
+// Each line that follows a blank one may begin a record, so each gets a report of its own.
+fn add_lost_leaders(edit mistakes: List<Mistake>, lines: [List<u8>]) {
+  for line in 1..lines.size {
+    if is_blank(lines[line - 1]) and not is_blank(lines[line]) {
+      mistakes.push(Mistake { line, problem: :after_blank_line })
+    }
+  }
 }
 
 pub proof fn parsing_undoes_formatting(record: Record) {

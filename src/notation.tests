@@ -99,6 +99,13 @@ test "a blank line neither cuts a record short nor merges two" {
   expect mistakes_in(leader_line + "001 a\n\n001 b\n003 c\n") == [(3, :after_blank_line)]
 }
 
+test "every record that has lost its leader is reported, even below a bad one" {
+  lost = "001 a\n\nleader 0\n001 b\n\n\n001 c\n"
+  expect mistakes_in(leader_line + lost) == [(3, :after_blank_line), (7, :after_blank_line)]
+  expect mistakes_in("LEADER 0\n" + lost)
+    == [(0, :leader(:leader_length)), (3, :after_blank_line), (7, :after_blank_line)]
+}
+
 test "an accent can't be added to a MARC-8 record" {
   expect mistakes_in("LEADER 00000nam##2200000#i#4500\n500 ## $a é") == [(1, :field("500", :marc8))]
 }
