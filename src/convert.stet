@@ -27,18 +27,61 @@ fn Tally.report(self, place: Str, message: Str) {
   io.print_error("marc: record {@total() + 1}, {place}: {message}")
 }
 
+fn Tally.keep(edit self, converted: [u8], write: fn([u8]) fails io.Error) {
+  write(converted)
+  @converted += 1
+}
+
 // Records are found by their terminators, since a damaged record's length can't be trusted.
 pub fn to_text(edit input: io.Reader, write: fn([u8]) fails io.Error) -> Tally {
+  // It reads to the end, and unpacks each chunk that it reads, once.
+  claim if succeeds { last io.Reader.read_until returned none }
+  claim if succeeds {
+    unpack_chunk.calls.size == io.Reader.read_until.calls.size - 1
+  }
+
+  claim before unpack_chunk(_, bytes, _, _) {
+    last io.Reader.read_until returned some(chunk) and (bytes == chunk or bytes == chunk + [0x1d])
+  }
+
+  claim if succeeds {
+    result.converted == Tally.keep.calls.size
+      and result.converted + result.skipped == unpack_record.calls.size
+  }
+
   var tally = Tally {}
   loop {
     offset = input.position()
     var bytes = input.read_until(record_terminator) else return tally
     if input.position() - offset > bytes.size { bytes.push(record_terminator) }
+    unpack_chunk(edit tally, bytes, offset, write)
+  }
+}
 
-    var at = iso2709.padding_size(bytes)
-    while at < bytes.size {
-      at += unpack_record(edit tally, bytes[at..], offset + at, write)
+// A chunk runs up to a terminator, so it's one record unless some have lost theirs.
+fn unpack_chunk(edit tally: Tally, bytes: [u8], offset: Int, write: fn([u8]) fails io.Error) {
+  // Every byte after the padding goes to a record, and only to one.
+  claim before unpack_record(_, rest, start, _) {
+    start == offset + bytes.size - rest.size
+      and bytes.ends_with(rest)
+      and every unpack_record(_, _, earlier, _) returned size { earlier + size <= start }
+  }
+
+  claim if succeeds {
+    every at in offset + iso2709.padding_size(bytes)..offset + bytes.size {
+      any unpack_record(_, _, start, _) returned size { start <= at < start + size }
     }
+  }
+
+  claim if succeeds {
+    tally.converted == old tally.converted + Tally.keep.calls.size
+      and tally.converted + tally.skipped
+        == old tally.converted + old tally.skipped + unpack_record.calls.size
+  }
+
+  var at = iso2709.padding_size(bytes)
+  while at < bytes.size {
+    at += unpack_record(edit tally, bytes[at..], offset + at, write)
   }
 }
 
@@ -49,24 +92,52 @@ fn unpack_record(
   offset: Int,
   write: fn([u8]) fails io.Error,
 ) -> Size {
-  decoded = iso2709.decode(bytes) catch damaged {
-    // A record that has lost its terminator runs into the next one, which may be fine.
-    if iso2709.find_next_leader(bytes) is some(end) {
-      return unpack_record(edit tally, bytes[..end], offset, write)
-    }
+  claim if succeeds {
+    result <= bytes.size
+      and if iso2709.decode(bytes[..result]) returns decoded {
+        Tally.keep(converted: notation.format(decoded.record).bytes) returned _
+          and Tally.keep.calls.size == 1
+          and tally.converted == old tally.converted + 1
+          and tally.skipped == old tally.skipped
+      } else {
+        io.print_error called
+          and Tally.keep never called
+          and tally.converted == old tally.converted
+          and tally.skipped == old tally.skipped + 1
+      }
+  }
 
+  // A good record is taken whole, and a bad one never takes in a good one that follows it.
+  claim if succeeds {
+    if iso2709.decode(bytes) succeeds {
+      result == bytes.size
+    } else {
+      every at in 1..result { iso2709.decode(bytes[at..]) fails }
+    }
+  }
+
+  var size: Size = bytes.size
+  decoded = decode_first(bytes, edit size) catch damaged {
     tally.report("byte {offset}", "skipped: {messages.damage(damaged)}")
     tally.skipped += 1
-    return bytes.size
+    return size
   }
 
   if decoded.unused_bytes > 0 {
     tally.report("byte {offset}", "warning: {messages.unused(decoded.unused_bytes)}")
   }
 
-  write(notation.format(decoded.record))
-  tally.converted += 1
-  bytes.size
+  tally.keep(notation.format(decoded.record), write)
+  size
+}
+
+// A record that has lost its terminator runs into the next one, which may be fine. If so, this
+// lowers `size` to where that one begins.
+fn decode_first(bytes: [u8], edit size: Size) -> iso2709.Decoded {
+  iso2709.decode(bytes) catch damaged {
+    size = iso2709.find_next_leader(bytes) else fail damaged
+    iso2709.decode(bytes[..size])
+  }
 }
 
 pub fn to_marc(edit input: io.Reader, write: fn([u8]) fails io.Error) -> Tally {

@@ -333,11 +333,22 @@ const padding = ascii_set("\r\n \u{0}\u{1a}")
 
 // Some systems put a byte-order mark, a line ending or filler before a record, or after the last.
 pub fn padding_size(bytes: [u8]) -> Size {
+  claim result <= bytes.size
+  claim every at in 0..result {
+    bytes[at] is '\r' | '\n' | ' ' | 0 | 0x1a or (at < 3 and bytes.starts_with([0xef, 0xbb, 0xbf]))
+  }
+
+  // Nor is padding ever left to spoil the good record after it.
+  claim bytes.get(result) is not some('\r' | '\n' | ' ' | 0 | 0x1a)
+
   bytes.skip(if bytes.starts_with("\u{feff}") { 3 } else { 0 }, padding)
 }
 
 // Returns the first position after 0 that has a leader and a whole directory.
 pub fn find_next_leader(bytes: [u8]) -> Size? {
+  claim if result is some(at) { 0 < at < bytes.size }
+  claim every at in 1..(result else bytes.size) { decode(bytes[at..]) fails }
+
   for at in 1..bytes.size - leader_size {
     if bytes[at + 20..].starts_with("4500") and has_directory(bytes[at..]) { return at }
   }

@@ -2,7 +2,10 @@
 import server/scenarios { CommandResult, check_all_or_nothing, check_concurrent, read_file }
 import server/scenarios { read_file_bytes, run_command, start_command, write_file }
 import ./iso2709
-import ./samples { FieldPlan, overwritten, packed, packed_novel, planned_record }
+import ./notation
+import ./record { Record }
+import ./samples { FieldPlan, field, overwritten, packed, packed_novel, planned_record }
+import ./samples { record_of }
 
 const novel_text = """
   LEADER 00000nam#a2200000#i#4500
@@ -206,5 +209,77 @@ test "one changed byte costs at most its own record" (at: NovelOffset, byte: u8)
       expect result.exit_code == 1 and result.stderr.starts_with("marc: record 2, ")
       expect read_file("text") == novel_text.repeat(2)
     }
+  })
+}
+
+// The two fields at the end differ in length from one record to the next. Without that, a record
+// that's cut short and the one after it could make up a well-formed record, which nothing could
+// tell.
+fn numbered_record(plans: [FieldPlan], number: Int) -> Record {
+  own = [field("003", "DLC"), field("001", "x".repeat(number))]
+  record_of(planned_record(plans).fields + own)
+}
+
+type Damage = cut(Size) | lost_terminator | wrong_length | overlap | overrun | not_utf8
+
+fn damaged(record: Record, damage: Damage) -> List<u8> {
+  bytes = iso2709.encode(record)
+  last_entry = 12 + 12 * record.fields.size
+  match damage {
+    :cut(size) => bytes[..1 + size % (bytes.size - 1)]
+    :lost_terminator => bytes[..bytes.size - 1]
+    :wrong_length => overwritten(bytes, 0, (bytes.size + 1).zero_pad(5))
+    :overlap => overwritten(bytes, last_entry + 7, "00000")
+    :overrun => overwritten(bytes, last_entry + 7, "99999")
+    :not_utf8 => concat([bytes[..bytes.size - 3], [0xff], bytes[bytes.size - 2..]])
+  }
+}
+
+// Checks the exit code and standard error, which has a line for each place and then a summary.
+fn expect_reports(result: CommandResult, places: [Text], converted: Int, skipped: Int) {
+  expect result.exit_code == if skipped == 0 { 0 } else { 1 }
+  var expected = places.map(place => "marc: {place}")
+  if skipped > 0 {
+    expected.push(
+      if converted == 0 {
+        "marc: no record converted, so nothing was written"
+      } else {
+        "marc: skipped {skipped} of {converted + skipped} records"
+      }
+    )
+  }
+
+  expect result.stderr.lines().map(line => copy line.cut_text(": skipped: ").0) == expected
+}
+
+type Stored = List<(List<FieldPlan>, Damage?, Bool)> where it.size <= 8
+
+test "each record of a damaged file is converted or reported" (stored: Stored) with scenarios {
+  var input = List<u8>(), text = "", places = List<Text>(), converted = 0, is_open = false
+  for index, (plans, damage, is_padded) in stored {
+    record = numbered_record(plans, index + 1)
+    if is_padded { input.extend("\r\n") }
+    if damage is some(kind) {
+      bytes = damaged(record, kind)
+
+      // With no terminator before it and no directory of its own, it's the end of the last record.
+      if not is_open or bytes.has(0x1e) {
+        places.push("record {converted + places.size + 1}, byte {input.size}")
+      }
+
+      input.extend(bytes)
+    } else {
+      input.extend(iso2709.encode(record))
+      text.add(notation.format(record))
+      converted += 1
+    }
+
+    is_open = input.last() != some(0x1d)
+  }
+
+  with_tool(() => {
+    result = run_command("to-text -o out", input: input)
+    expect_reports(result, places, converted, places.size)
+    expect read_file("out") == if converted == 0 and not places.is_empty() { "old" } else { text }
   })
 }
