@@ -1,7 +1,7 @@
 // Converts a stream a record at a time. A bad record is reported on standard error and skipped.
 import io
 import ./iso2709
-import ./layout { is_stored_in }
+import ./layout { fits, is_stored_in }
 import ./messages
 import ./notation
 import ./record { Record, record_terminator }
@@ -140,9 +140,64 @@ fn decode_first(bytes: [u8], edit size: Size) -> iso2709.Decoded {
   }
 }
 
+spec fn lines_read() -> [[u8]] {
+  io.Reader.read_line.calls.flat_map(call => if call.result is some(some(line)) {
+    [line]
+  } else {
+    []
+  })
+}
+
+spec fn is_packed(line: Int) -> Bool {
+  any pack_record(_, packed, first, _) returned _ { first <= line < first + packed.size }
+}
+
 pub fn to_marc(edit input: io.Reader, write: fn([u8]) fails io.Error) -> Tally {
+  // It reads to the end, and every line that isn't blank goes to a record.
+  claim if succeeds { last io.Reader.read_line returned none }
+  claim if succeeds {
+    every at, line in lines_read() { notation.is_blank(line) or is_packed(at + 1) }
+  }
+
+  // A record gets its lines as they were read, with their number, and no line goes to two.
+  claim before pack_record(_, packed, first, _) {
+    1 <= first
+      and first - 1 + packed.size <= lines_read().size
+      and packed == lines_read()[first - 1..first - 1 + packed.size]
+      and every pack_record(_, earlier, start, _) returned _ { start + earlier.size <= first }
+  }
+
+  // It runs to the next LEADER line or the end of the input, so it's never cut short or merged.
+  claim before pack_record(_, packed, first, _) {
+    (every line in packed[1..] { not notation.begins_record(line) })
+      and if lines_read().get(first - 1 + packed.size) is some(next) {
+        notation.begins_record(next)
+      } else {
+        last io.Reader.read_line returned none
+      }
+  }
+
+  claim if succeeds {
+    result.converted == Tally.keep.calls.size
+      and result.converted + result.skipped == pack_record.calls.size
+  }
+
   var tally = Tally {}, lines = List<List<u8>>(), first_line = 1
   while input.read_line() is some(line) {
+    invariant first_line >= 1 and first_line - 1 + lines.size == lines_read().size
+    invariant lines == lines_read()[first_line - 1..]
+    invariant every at in 1..lines.size { not notation.begins_record(lines[at]) }
+    invariant every at in 0..first_line - 1 {
+      notation.is_blank(lines_read()[at]) or is_packed(at + 1)
+    }
+
+    invariant every pack_record(_, earlier, start, _) returned _ {
+      start + earlier.size <= first_line
+    }
+
+    invariant tally.converted == Tally.keep.calls.size
+      and tally.converted + tally.skipped == pack_record.calls.size
+
     if notation.begins_record(line) and not lines.is_empty() {
       pack_record(edit tally, lines, first_line, write)
       first_line += lines.size
@@ -162,6 +217,23 @@ fn pack_record(
   first_line: Int,
   write: fn([u8]) fails io.Error,
 ) {
+  require lines.size > 0
+
+  // It's written if it parses and fits. Otherwise it's reported, and none of it is written.
+  claim if succeeds {
+    if notation.parse(lines) returns record and fits(record) {
+      (any Tally.keep(_, written, _) returned _ { is_stored_in(record, written) })
+        and Tally.keep.calls.size == 1
+        and tally.converted == old tally.converted + 1
+        and tally.skipped == old tally.skipped
+    } else {
+      io.print_error called
+        and Tally.keep never called
+        and tally.converted == old tally.converted
+        and tally.skipped == old tally.skipped + 1
+    }
+  }
+
   parsed = notation.parse(lines) catch unreadable {
     for mistake in unreadable.mistakes {
       tally.report(
@@ -181,6 +253,5 @@ fn pack_record(
     return
   }
 
-  write(bytes)
-  tally.converted += 1
+  tally.keep(bytes, write)
 }

@@ -5,7 +5,7 @@ import ./iso2709
 import ./notation
 import ./record { Record }
 import ./samples { FieldPlan, field, overwritten, packed, packed_novel, planned_record }
-import ./samples { record_of }
+import ./samples { Piece, record_of }
 
 const novel_text = """
   LEADER 00000nam#a2200000#i#4500
@@ -281,5 +281,130 @@ test "each record of a damaged file is converted or reported" (stored: Stored) w
     result = run_command("to-text -o out", input: input)
     expect_reports(result, places, converted, places.size)
     expect read_file("out") == if converted == 0 and not places.is_empty() { "old" } else { text }
+  })
+}
+
+table Typo     | line: Str {
+  no_tag       | "24 10 $a x"
+  indicators   | "245 1 $a x"
+  unlabeled    | "245 10 x"
+  stray_dollar | "020 ## $c $12.99"
+  escape       | `500 ## $a {euro}`
+  terminator   | `500 ## $a a{U+1E}b`
+  delimiter    | "500 ## $a a\u{1f}b"
+}
+
+// A Size chooses the field that a line is typed above.
+type Slip = typo(Typo, Size) | too_long(Size) | blank_line(Size) | short_leader | misspelled_leader
+
+// Makes the slip in a record's lines, and returns the index of the line that should be reported.
+fn make_slip(edit lines: List<Text>, slip: Slip) -> Int {
+  above = match slip {
+    :typo(_, choice) | :too_long(choice) | :blank_line(choice) => 1 + choice % (lines.size - 1)
+    :short_leader | :misspelled_leader => 0
+  }
+
+  match slip {
+    :typo(typo, _) => lines.insert(above, typo.line)
+    :too_long(_) => lines.insert(above, "500 ## $a " + "é".repeat(4_998))
+    :blank_line(_) => lines.insert(above, " ")
+    :short_leader => lines[0] = "LEADER 00000nam"
+    :misspelled_leader => lines[0] = lines[0].lower_ascii()
+  }
+
+  if slip is :blank_line(_) { above + 1 } else { above }
+}
+
+// The Bool is true if a blank line follows the record.
+type Typed = List<(List<FieldPlan>, Slip?, Bool)> where it.size <= 8
+
+test "each record of a mistyped text is converted or reported" (typed: Typed) with scenarios {
+  var lines = List<Text>(), places = List<Text>(), outcomes = List<Record?>()
+  for index, (plans, slip, is_spaced) in typed {
+    record = numbered_record(plans, index + 1)
+    var own = notation.format(record).trim_end().lines().map(line => copy line)
+    if slip is :misspelled_leader and outcomes.size > 0 {
+      // It's taken for more of the record above, which is refused with it. That one's size is then
+      // never worked out.
+      lines.push("")
+      if typed[index - 1].1 is :too_long(_) { _ = places.pop() }
+
+      outcomes[outcomes.size - 1] = none
+    } else {
+      outcomes.push(if slip is none { record } else { none })
+    }
+
+    if slip is some(kind) {
+      line = lines.size + 1 + make_slip(edit own, kind)
+      places.push("record {outcomes.size}, line {line}")
+    }
+
+    lines.append(own)
+    if is_spaced { lines.push("") }
+  }
+
+  kept = outcomes.filter_map(outcome => outcome)
+  file = kept.flat_map(record => iso2709.encode(record))
+  with_tool(() => {
+    result = run_command("to-marc -o out", input: lines.join("\n"))
+    expect_reports(result, places, kept.size, outcomes.size - kept.size)
+    expect read_file_bytes("out")
+      == if kept.is_empty() and not places.is_empty() { copy "old".bytes } else { file }
+  })
+}
+
+type Keys = piece(Piece) | byte(u8) | numbered(u8)
+
+// The title's line is bytes 39 to 64 of the text.
+type TitleOffset = Int where 39 <= it <= 64
+
+test "whatever is typed on a field's line changes no other field" (
+  at: TitleOffset,
+  keys: List<Keys>,
+) with scenarios {
+  // A line feed would begin a line of its own, so it's typed by its number.
+  typed = keys
+    .flat_map(key => match key {
+      :piece(piece) => copy piece.text.bytes
+      :byte(byte) => [byte]
+      :numbered(byte) => "\{U+{Int(byte).hex(2)}}".into_bytes()
+    })
+    .replace("\n", `{U+A}`)
+  text = novel_text.bytes
+  with_tool(() => {
+    result =
+      run_command("to-marc -o out", input: concat([text, text[..at], typed, text[at..], text]))
+    file = read_file_bytes("out") else []
+    if result.exit_code == 0 {
+      expect file.starts_with(packed_novel()) and file.ends_with(packed_novel())
+      edited = iso2709.decode(file[94..file.size - 94])
+      expect edited.unused_bytes == 0
+      expect edited.record.fields.size == 3
+      expect edited.record.fields[0] == field("001", "b1")
+      expect edited.record.fields[2] == field("100", "1 |aHugo")
+    } else {
+      expect result.exit_code == 1 and result.stderr.starts_with("marc: record 2, line 8: ")
+      expect file == packed_novel() + packed_novel()
+    }
+  })
+}
+
+test "each kind of mistake is put in words" with scenarios {
+  leader = "LEADER 00000nam#a2200000#i#4500\n"
+  (lines, report) = each(
+    ("LEADER 0", "line 1: skipped: the leader isn't 24 printable ASCII characters"),
+    (`LEADER {0}`, `line 1: skipped: a { doesn't begin a known escape (write {lcub} for a brace)`),
+    ("LEADER ?", "line 1: skipped: the line isn't valid UTF-8"),
+    ("{leader}\n001 x", "line 3: skipped: only a LEADER line can follow a blank line"),
+    ("{leader}245 1", "line 2: skipped: field 245 doesn't begin with two indicators"),
+    (
+      "{leader}001 \u{1f}",
+      "line 2: skipped: field 001 has U+001F in it, which MARC keeps for its subfield delimiter",
+    ),
+  )
+  stderr = "marc: record 1, {report}\nmarc: no record converted, so nothing was written\n"
+  with_tool(() => {
+    expect run_command("to-marc", input: lines.bytes.replace("?", [0xff]))
+      == CommandResult { exit_code: 1, stderr }
   })
 }
