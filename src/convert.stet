@@ -18,7 +18,7 @@ pub proof fn comes_back_from_text(record: Record, bytes: [u8]) {
   notation.parsing_undoes_formatting(record)
 }
 
-pub data Tally { converted: Int = 0, skipped: Int = 0 }
+pub data Tally { converted: Size = 0, skipped: Size = 0 }
 
 pub fn Tally.total(self) -> Int { @converted + @skipped }
 
@@ -182,7 +182,7 @@ pub fn to_marc(edit input: io.Reader, write: fn([u8]) fails io.Error) -> Tally {
       and result.converted + result.skipped == pack_record.calls.size
   }
 
-  var tally = Tally {}, lines = List<List<u8>>(), first_line = 1
+  var tally = Tally {}, lines = List<List<u8>>(), first_line: Size = 1
   while input.read_line() is some(line) {
     invariant first_line >= 1 and first_line - 1 + lines.size == lines_read().size
     invariant lines == lines_read()[first_line - 1..]
@@ -200,7 +200,7 @@ pub fn to_marc(edit input: io.Reader, write: fn([u8]) fails io.Error) -> Tally {
 
     if notation.begins_record(line) and not lines.is_empty() {
       pack_record(edit tally, lines, first_line, write)
-      first_line += lines.size
+      first_line = Size.of(first_line + lines.size) else panic("no input has 2^56 lines")
       lines.clear()
     }
 
@@ -214,7 +214,7 @@ pub fn to_marc(edit input: io.Reader, write: fn([u8]) fails io.Error) -> Tally {
 fn pack_record(
   edit tally: Tally,
   lines: [List<u8>],
-  first_line: Int,
+  first_line: Size,
   write: fn([u8]) fails io.Error,
 ) {
   require lines.size > 0

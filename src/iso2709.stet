@@ -24,6 +24,11 @@ pub fn encode(record: Record) -> List<u8> {
   claim succeeds == fits(record)
   claim if succeeds { is_stored_in(record, result) }
 
+  // A field is only blamed if it's too long itself.
+  claim if fails :field(index, size) {
+    record.fields.get(index) is some(field) and size == field.content.size + 1 and size > 9_999
+  }
+
   for index, field in record.fields {
     if stored_size(field) > max_field_bytes { fail TooLong.field(index, stored_size(field)) }
   }

@@ -47,6 +47,8 @@ pub fn mistake(problem: notation.Problem) -> Text {
 }
 
 pub fn too_long(record: Record, excess: iso2709.TooLong) -> Text {
+  proved require if excess is :field(index, _) { index < record.fields.size }
+
   (part, size, limit) = match excess {
     :field(index, size) => ("field {record.fields[index].tag}", size, iso2709.max_field_bytes)
     :record(size) => ("the record", size, iso2709.max_record_bytes)
