@@ -24,8 +24,21 @@ const could_not_run: u8 = 2
 
 type Stop = output_is_input | nothing_converted
 
-// Fails if the input is the file at `target`, even through a link or as in `-o a.mrc < a.mrc`.
+const standard_input: Path = "/dev/stdin"
+const standard_output: Path = "/dev/stdout"
+
+// A terminal or a socket can be both the input and the output, so only a regular file counts.
+fn are_one_file(source: Path, target: Path) -> Bool {
+  output = io.stat(target) else return false
+  output.kind is :file and io.stat(source) is some(input) and input.is_same_file(output)
+}
+
+// Fails if the input is the output, even through a link or as in `< a.mrc` or `>> a.mrc`.
 fn open_input(source: Path?, target: Path?) -> io.Reader {
+  if are_one_file(source else standard_input, target else standard_output) {
+    fail Stop.output_is_input
+  }
+
   output = target else return io.reader_or_stdin(source)
   if source is some(path) {
     if io.is_same_file(path, output) { fail Stop.output_is_input }

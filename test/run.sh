@@ -29,6 +29,19 @@ expect_exit 2 "$PROGRAM" to-text in.mrc -o link.mrc
 expect_text err 'would replace the input'
 expect_exit 2 "$PROGRAM" to-text -o in.mrc < in.mrc
 expect_text err 'would replace the input'
+ln in.mrc hard.mrc
+cp in.mrc before.mrc
+for rest in 'in.mrc -o hard.mrc' 'in.mrc >> in.mrc' 'in.mrc 1<> link.mrc' '-o - < in.mrc 1<> in.mrc' '-o in.mrc <> in.mrc'; do
+  expect_exit 2 sh -c "\"\$PROGRAM\" to-text $rest"
+  expect_text err 'would replace the input'
+  cmp before.mrc in.mrc
+done
+
+# A device can be both, and the shell can redirect to any other file.
+"$PROGRAM" to-text < /dev/null > /dev/null
+"$PROGRAM" to-text < in.mrc > redirected.txt
+diff expected redirected.txt
+
 expect_exit 0 "$PROGRAM" to-marc -o back.mrc < in.txt
 cmp in.mrc back.mrc
 
