@@ -24,6 +24,14 @@ const could_not_run: u8 = 2
 
 type Stop = output_is_input | nothing_converted
 
+// The only way that a file is changed is by one all-or-nothing save, once the input has been
+// checked against that same path.
+claim never uses files except [files.read, io.save_or_print]
+
+claim before io.save_or_print(saved, _) {
+  open_input(target: saved) returned _ and io.save_or_print never called
+}
+
 const standard_input: Path = "/dev/stdin"
 const standard_output: Path = "/dev/stdout"
 
@@ -35,6 +43,10 @@ fn are_one_file(source: Path, target: Path) -> Bool {
 
 // Fails if the input is the output, even through a link or as in `< a.mrc` or `>> a.mrc`.
 fn open_input(source: Path?, target: Path?) -> io.Reader {
+  claim if succeeds {
+    are_one_file(source else standard_input, target else standard_output) returned false
+  }
+
   if are_one_file(source else standard_input, target else standard_output) {
     fail Stop.output_is_input
   }
@@ -54,6 +66,10 @@ fn open_input(source: Path?, target: Path?) -> io.Reader {
 }
 
 fn run(command: Command) -> Tally {
+  claim if succeeds {
+    convert.to_text returned result or convert.to_marc returned result
+  }
+
   files = match command {
     :to_text(named) | :to_marc(named) => named
   }
@@ -74,6 +90,11 @@ fn run(command: Command) -> Tally {
 }
 
 fn main() -> u8 {
+  // A script can trust an exit code of 0 to mean that nothing was skipped.
+  claim if result == 0 {
+    run never failed and every run returned tally { tally.skipped == 0 }
+  }
+
   options = cli.read<Options>("marc") catch e { return cli.report(e) }
   tally = run(options.command) catch e {
     return match e {

@@ -86,6 +86,14 @@ test "whatever fails, the output is the old file or the new one" with scenarios 
   with_tool(() => check_all_or_nothing("to-text in.mrc -o out"))
 }
 
+test "an output that takes several reads and writes is all or nothing too" with scenarios {
+  long_record = "LEADER 00000nam#a2200000#i#4500\n500 ## $a {"x".repeat(9_000)}\n"
+  with_tool(() => {
+    write_file("in.txt", long_record.repeat(9))
+    check_all_or_nothing("to-marc in.txt -o out")
+  })
+}
+
 test "two commands that write one file act as if one ran after the other" with scenarios {
   with_tool(() => {
     other = packed("00026nam a2200025 i 4500^~")
