@@ -276,8 +276,8 @@ fn read_directory(bytes: [u8], base: Address) -> List<Entry> {
 
   var entries = List<Entry>()
   for index in 0..listing.size / entry_size {
-    invariant entries.size == index
-    invariant every i in 0..index { is_entry(listing, i, entries[i]) }
+    // The entries so far are the ones that are listed.
+    invariant entries.size == index and every i in 0..index { is_entry(listing, i, entries[i]) }
 
     at = index * entry_size
     prove listing[at..at + entry_size] == entry_at(listing, index)

@@ -101,7 +101,6 @@ proof fn rest_is_tidy(text: [u8], style: Style, is_start: Bool) {
   claim is_tidy(spelled) and not spelled.has('$') and spelled.is_empty() == text.is_empty()
 
   if text.size > 0 {
-    utf8_rest(text)
     rest = text[utf8_width(text[0])..]
     rest_is_tidy(rest, style, false)
     character = Char(u32(utf8_point(text, 0)))
@@ -119,8 +118,6 @@ proof fn spelling_is_tidy(character: Char, style: Style, is_at_edge: Bool) {
     and spelled.size > 0
     and every byte in spelled { byte >= ' ' and byte != '$' }
   claim if spelled.has(' ') { character == ' ' and not is_at_edge }
-
-  utf8_one(Int(character))
 }
 
 proof fn rest_reads_back(text: [u8], style: Style, is_start: Bool, tail: [u8], read: [u8]) {
@@ -129,10 +126,8 @@ proof fn rest_reads_back(text: [u8], style: Style, is_start: Bool, tail: [u8], r
   claim without_escapes(escaped_rest(text, style, is_start) + tail, style) == some(text + read)
 
   if text.size > 0 {
-    utf8_rest(text)
     rest = text[utf8_width(text[0])..]
     rest_reads_back(rest, style, false, tail, read)
-    prove utf8_of(utf8_point(text, 0)) == text[..utf8_width(text[0])]
     spelling_reads_back(
       Char(u32(utf8_point(text, 0))),
       style,

@@ -6,6 +6,8 @@ proof fn fields_take_no_more(listing: [u8], data: [u8], fields: [Field]) {
   claim data_size(fields) <= data.size
 
   covered_at_most_once(listing, data, fields, data.size)
+
+  // By the end of the data, every field has been counted in full.
   all_are_covered(listing, data, fields, fields.size)
 }
 
@@ -32,8 +34,6 @@ proof fn covered_at_most_once(listing: [u8], data: [u8], fields: [Field], limit:
   if limit > 0 {
     covered_at_most_once(listing, data, fields, limit - 1)
     has_one_owner(listing, data, fields, fields.size, limit - 1)
-  } else {
-    all_are_covered(listing, data, fields, fields.size)
   }
 }
 

@@ -102,13 +102,10 @@ proof fn subfield_reads_back(subfield: [u8]) {
   claim is_tidy(text) and text.size > 0 and not text.has('$')
   claim without_escapes(text, :prose) == some(with_gap(subfield))
 
-  escaped_is_tidy(subfield[..1], :prose)
   escaped_is_tidy(subfield[1..], :prose)
-  escaped_reads_back(subfield[..1], :prose)
   escaped_reads_back(subfield[1..], :prose)
   if subfield.size > 1 {
     value = [' '] + with_escapes(subfield[1..], :prose)
-    prove without_escapes(value, :prose) == some([' '] + subfield[1..])
     reads_back_before(subfield[..1], :prose, value, [' '] + subfield[1..])
   }
 }
@@ -147,7 +144,6 @@ proof fn splits_at_labels(head: [u8], subfields: [[u8]]) {
     rest = subfield_text(subfields[0]) + labeled_text(subfields[1..])
     splits_at_labels(subfield_text(subfields[0]), subfields[1..])
     prove head + labeled_text(subfields) == head + [' '] + ['$'] + rest
-    parts_join(head + [' '], '$', rest)
   }
 }
 
