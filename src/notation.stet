@@ -78,12 +78,28 @@ pub data Unreadable { mistakes: List<Mistake> }
 
 // Editors hide spaces at the end of a line, and joining two files can leave a byte-order mark at
 // the start of one. `format` writes neither, so they're never part of the record.
-fn visible_part(line: [u8]) -> [u8] { (line.strip_prefix("\u{feff}") else line).trim_end() }
+fn visible_part(line: [u8]) -> [u8] {
+  claim result.is_prefix_of(unmarked(line)) and is_white_space(unmarked(line)[result.size..])
 
-pub fn is_blank(line: [u8]) -> Bool { visible_part(line).is_empty() }
+  (line.strip_prefix("\u{feff}") else line).trim_end()
+}
+
+pub fn is_blank(line: [u8]) -> Bool {
+  claim result == is_white_space(unmarked(line))
+
+  visible_part(line).is_empty()
+}
+
+spec fn unmarked(line: [u8]) -> [u8] {
+  if line.starts_with([0xef, 0xbb, 0xbf]) { line[3..] } else { line }
+}
+
+spec fn is_white_space(bytes: [u8]) -> Bool {
+  every byte in bytes { byte is ' ' | '\t' | '\n' | '\r' | 0x0c }
+}
 
 pub fn begins_record(line: [u8]) -> Bool {
-  claim if is_plain(line) { result == line.starts_with("LEADER") }
+  claim result == unmarked(line).starts_with("LEADER")
 
   visible_part(line).starts_with(leader_word)
 }
