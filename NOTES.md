@@ -26,7 +26,8 @@
   redirects it. But after `> input` the shell has already emptied the file, and a pipe hides it.
 - A record ends at its first record terminator, whatever its leader says. If the leader gives another
   length, the record is skipped. A stray terminator makes two pieces, and each is reported.
-- A record that has lost its terminator ends where the next leader and directory begin.
+- A damaged record ends early if another leader and directory begin inside it, since it may have lost
+  its terminator. If the next record has no directory to find, the two share one report.
 - A byte-order mark, line endings, spaces, NULs and Ctrl-Z around ISO 2709 records are ignored.
 - The directory gives the order of the fields. Data that was stored in another order is written back
   in that one, so such a record has the same fields but not the same bytes.

@@ -50,21 +50,43 @@ file that can't be read or written.
 
 ## What's proved, and what's tested
 
-These are proved for a single record, against the description of the format in src/layout.stet:
+The description of the format that the proofs go by is in src/layout.stet. It covers the leader,
+tags, indicators, subfield codes and MARC-8, and shares no code with the checks. These are proved
+for every record:
 
-- In a record that's written, every length and offset counts bytes, each directory entry points at
-  exactly its field, in order, and no field has a terminator inside it.
+- A well-formed record comes back from text with the same leader, and every field intact and in
+  order. That's for the text as `to-text` writes it.
+- In a record that's written, every length and offset counts bytes, and each directory entry points
+  at exactly its field, in order. Whatever was typed, no field has a terminator inside it, a control
+  field has no subfields, and any other has two indicators and a code for each subfield.
 - The writer refuses a record if it's too long for the format, and for no other reason.
 - The reader accepts every well-formed record and no other, so never one whose fields overlap or run
   past its end. It gives back the same fields in the directory's order, so reading undoes writing.
-- The entries that are found to overlap, or to run past the end, are exactly those that do.
-- Reading or writing an ISO 2709 record, and parsing a record's text, never panic.
+- If a refused record has a leader and a directory that can be read, the reader names all the
+  entries that overlap or run past the end, and no others. If not, it names none.
+- In text that's accepted, each line below the leader is blank or becomes the next field. If a
+  record goes on after a blank line, each line where it does is named as a mistake.
 
-These are only tested:
+These are proved for a whole run, unless reading or writing a file fails:
 
-- A record comes back from text intact. That's tried on generated records, on 5,000 that an
-  independent writer packed, and on the largest ones. Escaping is tried on every Unicode character.
-- The checks on the characters of a leader and a tag, on indicators and subfield codes, and for
-  MARC-8. The proofs take those as part of what "well-formed" means.
-- Finding the records in a file, carrying on after a bad one, and what the reports say.
-- The input is never overwritten, and an output file is never left half written.
+- Both commands read to the end. Each byte that's read goes to exactly one record, apart from
+  padding, and so does each line that isn't blank.
+- Each of those records is either converted, or reported on standard error and counted as skipped.
+  The exit code is never 0 if one was skipped.
+- In ISO 2709, a record that's refused never takes in a good one that follows it. In text, a record
+  runs to the next LEADER line.
+- The only way that a file is changed by name is one save, after the check that it isn't the input.
+- The tool's own code never panics, short of running out of memory or a count passing 2^56.
+
+The proofs stop at the standard library's reader and its save. These are only tested:
+
+- That the terminator which the reader drops is put back, and that a converted record reaches the
+  output. Whole files make the round trip byte for byte: generated ones, 5,000 records that an
+  independent writer packed, the largest records, and each character that a value can hold, at both
+  of its ends.
+- Text that has been edited: what an editor adds is ignored, a mistake is refused, and what's typed
+  on one line changes no other field.
+- The wording of the reports, with their tags, record numbers, lines and offsets. Generated files
+  and texts have several bad records among good ones.
+- That the check finds an output that's the input, through a link or a redirection.
+- That an output file is never left half written, on a simulated disk that fails or loses power.
