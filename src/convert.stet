@@ -218,6 +218,10 @@ fn pack_record(
   write: fn([u8]) fails io.Error,
 ) {
   require lines.size > 0
+  claim if succeeds {
+    tally.converted == old tally.converted + Tally.keep.calls.size
+      and tally.converted + tally.skipped == old tally.converted + old tally.skipped + 1
+  }
 
   // It's written if it parses and fits. Otherwise it's reported, and none of it is written.
   claim if succeeds {
