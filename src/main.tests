@@ -416,3 +416,31 @@ test "each kind of mistake is put in words" with scenarios {
       == CommandResult { exit_code: 1, stderr }
   })
 }
+
+// This follows the sample in the Library of Congress's "Understanding MARC Bibliographic".
+test "a published record converts both ways" with scenarios {
+  file = packed(
+    "01041cam a2200265 a 4500"
+      + "001002000000003000400020005001700024008004100041010002400082020002500106020004400131"
+      + "040001800175050002400193082001800217100003200235245008700267246003600354250001200390"
+      + "260003700402300002900439500004200468520022000510650003300730650001200763^"
+      + "   89048230 /AC/r91^DLC^19911106082810.9^891101s1990    maua   j      000 0 eng  ^"
+      + "  |a   89048230 /AC/r91^  |a0316107514 :|c$12.95^"
+      + "  |a0316107506 (pbk.) :|c$5.95 ($6.95 Can.)^  |aDLC|cDLC|dDLC^00|aGV943.25|b.B74 1990^"
+      + "00|a796.334/2|220^10|aBrenner, Richard J.,|d1941-^"
+      + "10|aMake the team.|pSoccer :|ba heads up guide to super soccer! /|cRichard J. Brenner.^"
+      + "30|aHeads up guide to super soccer.^  |a1st ed.^  |aBoston :|bLittle, Brown,|cc1990.^"
+      + "  |a127 p. :|bill. ;|c19 cm.^  |a\"A Sports illustrated for kids book.\"^"
+      + "  |aInstructions for improving soccer skills. Discusses dribbling, heading, playmaking, "
+      + "defense, conditioning, mental attitude, how to handle problems with coaches, parents, "
+      + "and other players, and the history of soccer.^"
+      + " 0|aSoccer|vJuvenile literature.^ 1|aSoccer.^~"
+  )
+  with_tool(() => {
+    text = run_command("to-text", input: file).stdout
+    expect text.contains("\n008 891101s1990####maua###j######000#0#eng##\n")
+    expect text.contains(`020 ## $a 0316107506 (pbk.) : $c {dollar}5.95 ({dollar}6.95 Can.)`)
+    expect run_command("to-marc -o out", input: text) == CommandResult {}
+    expect read_file_bytes("out") == file
+  })
+}
