@@ -444,3 +444,12 @@ test "a published record converts both ways" with scenarios {
     expect read_file_bytes("out") == file
   })
 }
+
+test "joining a file that has no last line ending doesn't merge two records" with scenarios {
+  with_tool(() => {
+    result = run_command("to-marc -o out", input: novel_text.trim() + novel_text + novel_text)
+    expect result.exit_code == 1
+    expect result.stderr.starts_with("marc: record 1, line 4: skipped: ")
+    expect read_file_bytes("out") == packed_novel()
+  })
+}
