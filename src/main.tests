@@ -3,9 +3,9 @@ import server/scenarios { CommandResult, check_all_or_nothing, check_concurrent,
 import server/scenarios { read_file_bytes, run_command, start_command, write_file }
 import ./iso2709
 import ./notation
-import ./record { Record }
+import ./record { Leader, Record }
 import ./samples { FieldPlan, field, overwritten, packed, packed_novel, planned_record }
-import ./samples { Piece, record_of }
+import ./samples { Mark, Piece, record_of }
 
 const novel_text = """
   LEADER 00000nam#a2200000#i#4500
@@ -452,4 +452,29 @@ test "joining a file that has no last line ending doesn't merge two records" wit
     expect result.stderr.starts_with("marc: record 1, line 4: skipped: ")
     expect read_file_bytes("out") == packed_novel()
   })
+}
+
+// `marks` fill the positions of a leader that a cataloger chooses.
+test "a LEADER line that has lost the line ending before it is reported" (
+  above: List<FieldPlan>,
+  below: List<FieldPlan>,
+  marks: [Mark?; 7],
+  gap: Gap,
+) with scenarios {
+  chosen = marks.map(mark => copy (mark?.text else " ")).join("")
+  leader = Leader("00000{chosen[..4]}a2200000{chosen[4..]}4500")
+  first = notation.format(planned_record(above)).trim_end()
+  second = notation.format(Record { leader, fields: planned_record(below).fields })
+  with_tool(() => {
+    input = novel_text + first + gap.text + second + novel_text
+    result = run_command("to-marc -o out", input: input)
+    expect_reports(result, ["record 2, line {6 + above.size}"], 2, 1)
+    expect read_file_bytes("out") == packed_novel() + packed_novel()
+  })
+}
+
+table Gap         | text: Str {
+  nothing         | ""
+  space           | " "
+  byte_order_mark | "\u{feff}"
 }
