@@ -404,6 +404,10 @@ test "each kind of mistake is put in words" with scenarios {
     (`LEADER {0}`, `line 1: skipped: a { doesn't begin a known escape (write {lcub} for a brace)`),
     ("LEADER ?", "line 1: skipped: the line isn't valid UTF-8"),
     ("{leader}\n001 x", "line 3: skipped: only a LEADER line can follow a blank line"),
+    (
+      "{leader}001 x{leader}",
+      `line 2: skipped: field 001 seems to have a LEADER line joined to its end (if that's part of the field, write its last 0 as {U+0030})`,
+    ),
     ("{leader}245 1", "line 2: skipped: field 245 doesn't begin with two indicators"),
     (
       "{leader}001 \u{1f}",

@@ -38,6 +38,7 @@ pub fn mistake(problem: notation.Problem) -> Text {
     :after_blank_line => "only a LEADER line can follow a blank line"
     :not_utf8 => "the line isn't valid UTF-8"
     :no_tag => "a field has to begin with a tag of three letters or digits, and a space"
+    :joined_leader(tag) => "field {tag} seems to have a LEADER line joined to its end (if that's part of the field, write its last 0 as \{U+0030})"
     :escape => `a { doesn't begin a known escape (write {lcub} for a brace)`
     :stray_dollar(tag) => "field {tag} has a $ that isn't a label like ' $a ' in a data field (write \{dollar} for a dollar sign)"
     :raw_delimiter(tag) =>

@@ -11,7 +11,7 @@ part proofs/notation
 import ./escapes {
   add_escaped, escaped_is_tidy, escaped_reads_back, is_tidy, unescape, with_escapes,
 }
-import ./escapes { reads_back_before, without_escapes }
+import ./escapes { escaped_zero_reads_the_same, reads_back_before, without_escapes }
 import ./layout { is_subfield }
 import ./record { Field, Flaw, Leader, Record, Tag, is_control, parse_tag, subfield_delimiter }
 
@@ -35,7 +35,9 @@ pub fn format(record: Record) -> Text {
 
     out.add(field.tag)
     if not field.content.is_empty() { out.push(' ') }
+    start = out.size
     add_content(edit out, field)
+    escape_leader_ending(edit out, start)
     out.push('\n')
   }
 
@@ -61,12 +63,31 @@ fn add_content(edit out: Text, field: Field) {
   }
 }
 
+// A field can quote a leader, but mustn't then look like two lines that were joined.
+fn escape_leader_ending(edit out: Text, start: Size) {
+  require start <= out.size
+  claim out.bytes == (old out).bytes[..start] + unlike_a_leader((old out).bytes[start..])
+
+  if ends_like_a_leader(out.bytes[start..]) {
+    out.truncate(out.size - 1)
+    out.add(`{U+0030}`)
+  }
+}
+
+// A record runs into the line above it if that has no line ending, as after `cat a.txt b.txt`.
+fn ends_like_a_leader(text: [u8]) -> Bool {
+  claim result == has_leader_ending(text)
+
+  text.ends_with("4500") and text.contains("{leader_word} ")
+}
+
 pub type Problem =
   | no_leader
   | leader(Flaw)
   | after_blank_line
   | not_utf8
   | no_tag
+  | joined_leader(Tag)
   | escape
   | stray_dollar(Tag)
   | raw_delimiter(Tag)
@@ -224,12 +245,15 @@ fn parse_field(leader: Leader, line: [u8]) -> Field {
   } by {
     field_text_is_tidy(field)
     content_reads_back(field)
+    ending_reads_back(content_text(field.content), field.content.bytes.parts(0x1f))
   }
 
   text = line.utf8() else fail Problem.not_utf8
   (name, rest) = text.cut(' ')
   tag = parse_tag(name) else fail Problem.no_tag
-  content = parse_content(tag, (rest else "").split('$').list())
+  spelled = rest else ""
+  if ends_like_a_leader(spelled) { fail Problem.joined_leader(tag) }
+  content = parse_content(tag, spelled.split('$').list())
   Field(leader, tag, content) catch flaw { fail Problem.field(tag, flaw) }
 }
 

@@ -25,6 +25,12 @@ test "blanks, empty values and symbols are spelled out" {
     ("010", "  |a  85-1 ", `010 ## $a {space} 85-1{space}`),
     ("020", "  |c$12.99|qv. #2", `020 ## $c {dollar}12.99 $q v. #2`),
     ("500", "  ", "500 ##"),
+    ("500", "  |aLEADER 4500|bx", "500 ## $a LEADER 4500 $b x"),
+    (
+      "886",
+      "0 |bLEADER 00000nam#a2200000#i#4500",
+      `886 0# $b LEADER 00000nam#a2200000#i#450{U+0030}`,
+    ),
     ("500", "$#|a|$|b", `500 {dollar}{hash} $a ${dollar} $b`),
   )
   original = record_of([field(tag, content)])

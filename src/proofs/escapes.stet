@@ -79,6 +79,16 @@ pub proof fn reads_back_before(text: [u8], style: Style, tail: [u8], read: [u8])
   rest_reads_back(text, style, true, tail, read)
 }
 
+pub proof fn escaped_zero_reads_the_same(text: [u8], style: Style) {
+  decreases text.size
+  claim without_escapes(text + `{U+0030}`.bytes, style) == without_escapes(text + ['0'], style)
+    or without_escapes(text + ['0'], style) is none
+
+  if text.cut('{').1 is some(opened) and opened.cut('}').1 is some(after) {
+    escaped_zero_reads_the_same(after, style)
+  }
+}
+
 // True if an editor leaves this alone: it's all on one line, with nothing at its end to trim.
 pub spec fn is_tidy(line: [u8]) -> Bool {
   is_utf8(line) and (every byte in line { byte >= ' ' }) and line.last() != some(' ')

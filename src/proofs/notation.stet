@@ -16,7 +16,22 @@ spec fn unsized(leader: Leader) -> [u8] {
 }
 
 spec fn field_text(field: Field) -> [u8] {
-  field.tag.bytes + if field.content.size == 0 { [] } else { [' '] + content_text(field.content) }
+  field.tag.bytes
+    + if field.content.size == 0 {
+      []
+    } else {
+      [' '] + unlike_a_leader(content_text(field.content))
+    }
+}
+
+spec fn has_leader_ending(text: [u8]) -> Bool {
+  text.ends_with("4500") and text.contains("LEADER ")
+}
+
+spec fn unlike_a_leader(text: [u8]) -> [u8] {
+  claim not has_leader_ending(result)
+
+  if has_leader_ending(text) { text[..text.size - 1] + `{U+0030}`.bytes } else { text }
 }
 
 spec fn content_text(content: [u8]) -> [u8] {
@@ -80,6 +95,12 @@ proof fn field_text_is_tidy(field: Field) {
   prove every part in parts { is_utf8(part) }
   escaped_is_tidy(parts[0], :coded)
   labels_are_tidy(parts[1..])
+  ending_is_tidy(content_text(field.content))
+}
+
+proof fn ending_is_tidy(text: [u8]) {
+  require is_tidy(text)
+  claim is_tidy(unlike_a_leader(text))
 }
 
 proof fn labels_are_tidy(subfields: [[u8]]) {
@@ -112,8 +133,7 @@ proof fn subfield_reads_back(subfield: [u8]) {
 
 proof fn content_reads_back(field: Field) {
   spec parts = field.content.bytes.parts(0x1f)
-  spec texts = content_text(field.content).parts('$')
-  claim texts.size == parts.size and every i in 0..parts.size { reads_as_part(texts[i], parts, i) }
+  claim reads_as_parts(content_text(field.content), parts)
 
   prove every part in parts { is_utf8(part) }
   escaped_is_tidy(parts[0], :coded)
@@ -126,6 +146,43 @@ proof fn content_reads_back(field: Field) {
   }
 
   splits_at_labels(with_escapes(parts[0], :coded), parts[1..])
+}
+
+spec fn reads_as_parts(text: [u8], parts: [[u8]]) -> Bool {
+  texts = text.parts('$')
+  texts.size == parts.size and every i in 0..parts.size { reads_as_part(texts[i], parts, i) }
+}
+
+// Escaping the last digit changes only the last part's spelling, and not what it says.
+proof fn ending_reads_back(text: [u8], parts: [[u8]]) {
+  require reads_as_parts(text, parts)
+  claim reads_as_parts(unlike_a_leader(text), parts)
+
+  if has_leader_ending(text) {
+    head = text[..text.size - 1]
+    prove text == head + ['0']
+    last_part_grows(head, ['0'])
+    last_part_grows(head, `{U+0030}`.bytes)
+    last = head.parts('$')[parts.size - 1]
+    escaped_zero_reads_the_same(last, :coded)
+    escaped_zero_reads_the_same(last, :prose)
+  }
+}
+
+proof fn last_part_grows(head: [u8], tail: [u8]) {
+  require not tail.has('$')
+  decreases head.size
+
+  spec texts = head.parts('$')
+  claim (head + tail).parts('$') == texts[..texts.size - 1] + [texts[texts.size - 1] + tail]
+
+  (first, after) = head.cut('$')
+  if after is some(rest) {
+    last_part_grows(rest, tail)
+    parts_join(first, '$', rest)
+    parts_join(first, '$', rest + tail)
+    prove head + tail == first + ['$'] + (rest + tail)
+  }
 }
 
 proof fn splits_at_labels(head: [u8], subfields: [[u8]]) {
