@@ -115,3 +115,7 @@ test "every record that has lost its leader is reported, even below a bad one" {
 test "an accent can't be added to a MARC-8 record" {
   expect mistakes_in("LEADER 00000nam##2200000#i#4500\n500 ## $a é") == [(1, :field("500", :marc8))]
 }
+
+test "a lone CR doesn't merge two fields" {
+  expect mistakes_in(leader_line + "245 10 $a Title\r100 1# $a Hugo\n").map(found => found.0) == [1]
+}
