@@ -9,7 +9,7 @@
 part proofs/notation
 
 import ./escapes {
-  add_escaped, escaped_is_tidy, escaped_reads_back, is_tidy, unescape, with_escapes,
+  add_escaped, escaped_is_tidy, escaped_reads_back, is_one_line, is_tidy, unescape, with_escapes,
 }
 import ./escapes { escaped_zero_reads_the_same, reads_back_before, without_escapes }
 import ./layout { is_subfield }
@@ -143,6 +143,11 @@ pub fn parse(lines: [List<u8>]) -> Record {
         is_blank(lines[line])
       }
     }
+  }
+
+  // What an editor shows as two lines never becomes one field.
+  claim if succeeds {
+    every line in 1..lines.size { is_one_line(visible_part(lines[line])) }
   }
 
   // A refusal has a reason, and names each line that could be the start of another record.

@@ -89,6 +89,16 @@ pub proof fn escaped_zero_reads_the_same(text: [u8], style: Style) {
   }
 }
 
+// True if `text` has none of Unicode's line endings: LF, VT, FF, CR, U+0085, U+2028 and U+2029.
+pub spec fn is_one_line(text: [u8]) -> Bool {
+  every at, byte in text {
+    not 0x0a <= byte <= 0x0d
+      and (byte != 0xc2 or text.get(at + 1) is some(next) and next != 0x85)
+      and (byte != 0xe2
+        or text.get(at + 2) is some(last) and (text[at + 1] != 0x80 or last is not 0xa8 | 0xa9))
+  }
+}
+
 // True if an editor leaves this alone: it's all on one line, with nothing at its end to trim.
 pub spec fn is_tidy(line: [u8]) -> Bool {
   is_utf8(line) and (every byte in line { byte >= ' ' }) and line.last() != some(' ')
