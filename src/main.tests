@@ -408,6 +408,10 @@ test "each kind of mistake is put in words" with scenarios {
       "{leader}001 x{leader}",
       `line 2: skipped: field 001 seems to have a LEADER line joined to its end (if that's part of the field, write its last 0 as {U+0030})`,
     ),
+    (
+      "{leader}001 a\r003 b",
+      `line 2: skipped: the line has a line ending inside it that isn't LF or CR LF (to keep one in a value, write its number, as in {U+000D})`,
+    ),
     ("{leader}245 1", "line 2: skipped: field 245 doesn't begin with two indicators"),
     (
       "{leader}001 \u{1f}",

@@ -37,6 +37,7 @@ pub fn mistake(problem: notation.Problem) -> Text {
     :leader(flaw) => "the leader {flaw.message}"
     :after_blank_line => "only a LEADER line can follow a blank line"
     :not_utf8 => "the line isn't valid UTF-8"
+    :line_ending => `the line has a line ending inside it that isn't LF or CR LF (to keep one in a value, write its number, as in {U+000D})`
     :no_tag => "a field has to begin with a tag of three letters or digits, and a space"
     :joined_leader(tag) => "field {tag} seems to have a LEADER line joined to its end (if that's part of the field, write its last 0 as \{U+0030})"
     :escape => `a { doesn't begin a known escape (write {lcub} for a brace)`

@@ -86,6 +86,7 @@ pub type Problem =
   | leader(Flaw)
   | after_blank_line
   | not_utf8
+  | line_ending
   | no_tag
   | joined_leader(Tag)
   | escape
@@ -245,6 +246,7 @@ fn parse_leader(line: [u8]) -> Leader {
 }
 
 fn parse_field(leader: Leader, line: [u8]) -> Field {
+  claim if succeeds { is_one_line(line) }
   claim every field: Field {
     if line == field_text(field) and leader.can_hold(field.content) { succeeds and result == field }
   } by {
@@ -254,12 +256,20 @@ fn parse_field(leader: Leader, line: [u8]) -> Field {
   }
 
   text = line.utf8() else fail Problem.not_utf8
+  if has_line_ending(text) { fail Problem.line_ending }
   (name, rest) = text.cut(' ')
   tag = parse_tag(name) else fail Problem.no_tag
   spelled = rest else ""
   if ends_like_a_leader(spelled) { fail Problem.joined_leader(tag) }
   content = parse_content(tag, spelled.split('$').list())
   Field(leader, tag, content) catch flaw { fail Problem.field(tag, flaw) }
+}
+
+// Only LF ends a line here, but an editor may break one at any of these.
+fn has_line_ending(text: Str) -> Bool {
+  claim result == not is_one_line(text)
+
+  text.chars.any(character => character is '\n'..='\r' | '\u{85}' | '\u{2028}' | '\u{2029}')
 }
 
 // `parts` is the text after the tag, split at each $.

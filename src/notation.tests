@@ -116,6 +116,7 @@ test "an accent can't be added to a MARC-8 record" {
   expect mistakes_in("LEADER 00000nam##2200000#i#4500\n500 ## $a é") == [(1, :field("500", :marc8))]
 }
 
-test "a lone CR doesn't merge two fields" {
-  expect mistakes_in(leader_line + "245 10 $a Title\r100 1# $a Hugo\n").map(found => found.0) == [1]
+test "a lone CR, or another odd line ending, doesn't merge two fields" {
+  ending = each("\r", "\u{b}", "\u{c}", "\u{85}", "\u{2028}", "\u{2029}")
+  expect mistakes_in("{leader_line}245 10 $a Title{ending}100 1# $a Hugo") == [(1, :line_ending)]
 }

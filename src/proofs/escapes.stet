@@ -101,7 +101,10 @@ pub spec fn is_one_line(text: [u8]) -> Bool {
 
 // True if an editor leaves this alone: it's all on one line, with nothing at its end to trim.
 pub spec fn is_tidy(line: [u8]) -> Bool {
-  is_utf8(line) and (every byte in line { byte >= ' ' }) and line.last() != some(' ')
+  is_utf8(line)
+    and is_one_line(line)
+    and (every byte in line { byte >= ' ' })
+    and line.last() != some(' ')
 }
 
 pub proof fn escaped_is_tidy(text: [u8], style: Style) {
@@ -137,6 +140,7 @@ proof fn spelling_is_tidy(character: Char, style: Style, is_at_edge: Bool) {
   claim is_utf8(spelled)
     and spelled.size > 0
     and every byte in spelled { byte >= ' ' and byte != '$' }
+  claim is_one_line(spelled)
   claim if spelled.has(' ') { character == ' ' and not is_at_edge }
 }
 
