@@ -486,3 +486,12 @@ table Gap         | text: Str {
   space           | " "
   byte_order_mark | "\u{feff}"
 }
+
+test "a title that wraps at LEADERSHIP doesn't cut its record short" with scenarios {
+  wrapped = novel_text.replace("Les Misérables", "THE ART OF\nLEADERSHIP")
+  with_tool(() => {
+    result = run_command("to-marc -o out", input: wrapped + novel_text)
+    expect read_file_bytes("out") == packed_novel()
+    expect_reports(result, ["record 1, line 4"], 1, 1)
+  })
+}
