@@ -302,13 +302,30 @@ table Typo     | line: Str {
   delimiter    | "500 ## $a a\u{1f}b"
 }
 
+// Words that might begin the second line of a value that has wrapped.
+table Word   | text: Str {
+  leader     | "LEADER"
+  leadership | "LEADERSHIP"
+  possessive | "LEADER'S"
+  ordinary   | "GUIDE"
+  years      | "1945-1950"
+  subfield   | "$c Hugo"
+}
+
 // A Size chooses the field that a line is typed above.
-type Slip = typo(Typo, Size) | too_long(Size) | blank_line(Size) | short_leader | misspelled_leader
+type Slip =
+  | typo(Typo, Size)
+  | too_long(Size)
+  | blank_line(Size)
+  | wrapped(Word, List<Word>, Size)
+  | short_leader
+  | misspelled_leader
 
 // Makes the slip in a record's lines, and returns the index of the line that should be reported.
 fn make_slip(edit lines: List<Text>, slip: Slip) -> Int {
   above = match slip {
-    :typo(_, choice) | :too_long(choice) | :blank_line(choice) => 1 + choice % (lines.size - 1)
+    :typo(_, choice) | :too_long(choice) | :blank_line(choice) | :wrapped(_, _, choice) =>
+      1 + choice % (lines.size - 1)
     :short_leader | :misspelled_leader => 0
   }
 
@@ -316,6 +333,8 @@ fn make_slip(edit lines: List<Text>, slip: Slip) -> Int {
     :typo(typo, _) => lines.insert(above, typo.line)
     :too_long(_) => lines.insert(above, "500 ## $a " + "é".repeat(4_998))
     :blank_line(_) => lines.insert(above, " ")
+    :wrapped(first, rest, _) =>
+      lines.insert(above, first.text + rest.map(word => " {word.text}").join(""))
     :short_leader => lines[0] = "LEADER 00000nam"
     :misspelled_leader => lines[0] = lines[0].lower_ascii()
   }
