@@ -36,6 +36,8 @@
 - In text, a blank line that's followed by anything but a LEADER line refuses the record above it
   too, since guessing could cut a record short or merge two. Each such line is reported, but
   under that record's number, since only a LEADER line begins a record in the count.
+- A LEADER line begins with that word, and then has five digits or ends with `4500`. Anything else,
+  such as a title that has wrapped at LEADERSHIP, is a mistake in the record above.
 - A field's line that has `LEADER ` in it and ends with `4500` is refused, since it's probably two
   records that were joined. If a field really ends that way, its last 0 is written as `{U+0030}`.
 - Text may have CR LF line endings and byte-order marks, and a space may be typed for a `#`.

@@ -11,7 +11,7 @@ part proofs/notation
 import ./escapes {
   add_escaped, escaped_is_tidy, escaped_reads_back, is_one_line, is_tidy, unescape, with_escapes,
 }
-import ./escapes { escaped_zero_reads_the_same, reads_back_before, without_escapes }
+import ./escapes { escaped_zero_reads_the_same, reads_back_before, without_escapes, zeros_are_kept }
 import ./layout { is_subfield }
 import ./record { Field, Flaw, Leader, Record, Tag, is_control, parse_tag, subfield_delimiter }
 
@@ -120,10 +120,18 @@ spec fn is_white_space(bytes: [u8]) -> Bool {
   every byte in bytes { byte is ' ' | '\t' | '\n' | '\r' | 0x0c }
 }
 
+// A value that has wrapped can begin with the word too, so one end of a leader has to follow it.
+// Either will do, so that a slip in a leader doesn't cost the record above.
 pub fn begins_record(line: [u8]) -> Bool {
-  claim result == unmarked(line).starts_with("LEADER")
+  spec text = unmarked(line).trim_end()
+  claim result
+    == (text.starts_with("LEADER")
+      and (text.ends_with("4500")
+        or (text.size >= 12 and every byte in text[7..12] { byte is '0'..='9' })))
 
-  visible_part(line).starts_with(leader_word)
+  leader = visible_part(line).strip_prefix(leader_word) else return false
+  leader.ends_with("4500")
+    or leader.slice(1, 6) is some(length) and length.all(byte => byte.is_digit())
 }
 
 // `lines` runs up to the next line that begins a record. If this succeeds, field i is on line
@@ -228,6 +236,7 @@ pub proof fn parsing_undoes_formatting(record: Record) {
   lines_are_plain(record)
   splits_into_lines(lines_of(record))
   prove lines == lines_of(record)
+  leader_begins_with_zeros(record.leader)
   prove every field in record.fields { field_text(field).get(3) is none | some(' ') }
 }
 

@@ -120,3 +120,9 @@ test "a lone CR, or another odd line ending, doesn't merge two fields" {
   ending = each("\r", "\u{b}", "\u{c}", "\u{85}", "\u{2028}", "\u{2029}")
   expect mistakes_in("{leader_line}245 10 $a Title{ending}100 1# $a Hugo") == [(1, :line_ending)]
 }
+
+test "a LEADER line with one slip after the word still begins a record" {
+  line = leader_line.trim_end()
+  at = each(6..line.size)
+  expect begins_record(line[..at] + each("", "x", "  ") + line[at + each(0, 1)..])
+}

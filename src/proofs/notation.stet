@@ -88,6 +88,12 @@ proof fn lines_are_plain(record: Record) {
   }
 }
 
+proof fn leader_begins_with_zeros(leader: Leader) {
+  claim leader_text(leader).starts_with("LEADER 00000")
+
+  zeros_are_kept(unsized(leader), 5, true)
+}
+
 proof fn field_text_is_tidy(field: Field) {
   claim is_plain(field_text(field))
 
