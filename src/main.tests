@@ -514,3 +514,19 @@ test "a title that wraps at LEADERSHIP doesn't cut its record short" with scenar
     expect_reports(result, ["record 1, line 4"], 1, 1)
   })
 }
+
+test "files that each begin with a byte-order mark can be joined" with scenarios {
+  file = concat(["\u{feff}", packed_novel(), "\r\n"])
+  with_tool(() => {
+    expect run_command("to-text", input: file + file)
+      == CommandResult { stdout: novel_text.repeat(2) }
+  })
+}
+
+test "texts can be joined, though one has nothing but a byte-order mark" with scenarios {
+  input = [novel_text, "", novel_text].map(text => "\u{feff}{text}").join("")
+  with_tool(() => {
+    expect run_command("to-marc -o out", input: input) == CommandResult {}
+    expect read_file_bytes("out") == packed_novel() + packed_novel()
+  })
+}
