@@ -345,6 +345,7 @@ pub fn padding_size(bytes: [u8]) -> Size {
 
   // Nor is padding ever left to spoil the good record after it.
   claim bytes.get(result) is not some('\r' | '\n' | ' ' | 0 | 0x1a)
+  claim not bytes[result..].starts_with([0xef, 0xbb, 0xbf])
 
   bytes.skip(if bytes.starts_with("\u{feff}") { 3 } else { 0 }, padding)
 }

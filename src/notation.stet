@@ -102,6 +102,7 @@ pub data Unreadable { mistakes: List<Mistake> }
 // the start of one. `format` writes neither, so they're never part of the record.
 fn visible_part(line: [u8]) -> [u8] {
   claim result.is_prefix_of(unmarked(line)) and is_white_space(unmarked(line)[result.size..])
+  claim not result.starts_with([0xef, 0xbb, 0xbf])
 
   (line.strip_prefix("\u{feff}") else line).trim_end()
 }
