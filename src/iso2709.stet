@@ -339,15 +339,29 @@ const padding = ascii_set("\r\n \u{0}\u{1a}")
 // Some systems put a byte-order mark, a line ending or filler before a record, or after the last.
 pub fn padding_size(bytes: [u8]) -> Size {
   claim result <= bytes.size
-  claim every at in 0..result {
-    bytes[at] is '\r' | '\n' | ' ' | 0 | 0x1a or (at < 3 and bytes.starts_with([0xef, 0xbb, 0xbf]))
-  }
+  claim every at in 0..result { is_padding(bytes, at) }
 
   // Nor is padding ever left to spoil the good record after it.
   claim bytes.get(result) is not some('\r' | '\n' | ' ' | 0 | 0x1a)
   claim not bytes[result..].starts_with([0xef, 0xbb, 0xbf])
 
-  bytes.skip(if bytes.starts_with("\u{feff}") { 3 } else { 0 }, padding)
+  var size = bytes.skip(0, padding)
+  while bytes[size..].starts_with("\u{feff}") { size = bytes.skip(size + 3, padding) }
+  size
+}
+
+// True if this byte is filler, or part of a byte-order mark.
+spec fn is_padding(bytes: [u8], at: Int) -> Bool {
+  bytes.get(at) is some('\r' | '\n' | ' ' | 0 | 0x1a)
+    or is_mark_at(bytes, at)
+    or is_mark_at(bytes, at - 1)
+    or is_mark_at(bytes, at - 2)
+}
+
+spec fn is_mark_at(bytes: [u8], at: Int) -> Bool {
+  bytes.get(at) == some(0xef)
+    and bytes.get(at + 1) == some(0xbb)
+    and bytes.get(at + 2) == some(0xbf)
 }
 
 // Returns the first position after 0 that has a leader and a whole directory.

@@ -98,13 +98,20 @@ pub type Problem =
 pub data Mistake { line: Size, problem: Problem }
 pub data Unreadable { mistakes: List<Mistake> }
 
-// Editors hide spaces at the end of a line, and joining two files can leave a byte-order mark at
+// Editors hide spaces at the end of a line, and joining files can leave byte-order marks at
 // the start of one. `format` writes neither, so they're never part of the record.
 fn visible_part(line: [u8]) -> [u8] {
   claim result.is_prefix_of(unmarked(line)) and is_white_space(unmarked(line)[result.size..])
   claim not result.starts_with([0xef, 0xbb, 0xbf])
 
-  (line.strip_prefix("\u{feff}") else line).trim_end()
+  var rest = line
+  while rest.strip_prefix("\u{feff}") is some(after) {
+    invariant unmarked(rest) == unmarked(line)
+
+    rest = after
+  }
+
+  rest.trim_end()
 }
 
 pub fn is_blank(line: [u8]) -> Bool {
@@ -114,7 +121,7 @@ pub fn is_blank(line: [u8]) -> Bool {
 }
 
 spec fn unmarked(line: [u8]) -> [u8] {
-  if line.starts_with([0xef, 0xbb, 0xbf]) { line[3..] } else { line }
+  if line.starts_with([0xef, 0xbb, 0xbf]) { unmarked(line[3..]) } else { line }
 }
 
 spec fn is_white_space(bytes: [u8]) -> Bool {
