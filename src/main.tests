@@ -530,3 +530,12 @@ test "texts can be joined, though one has nothing but a byte-order mark" with sc
     expect read_file_bytes("out") == packed_novel() + packed_novel()
   })
 }
+
+test "a line ending after a record that's cut short doesn't hide the field at fault"
+    with scenarios {
+  input = concat([packed_novel()[..91], "\r\n", packed_novel()])
+  with_tool(() => {
+    expect run_command("to-text", input: input).stderr
+      .contains("but it has 91; fields run past the record's end: 100 (start 23, length 9)")
+  })
+}
