@@ -539,3 +539,28 @@ test "a line ending after a record that's cut short doesn't hide the field at fa
       .contains("but it has 91; fields run past the record's end: 100 (start 23, length 9)")
   })
 }
+
+table Filler      | text: Str {
+  line_ending     | "\r\n"
+  spaces          | "        "
+  nulls           | "\u{0}\u{0}\u{0}"
+  end_of_file     | "\u{1a}"
+  byte_order_mark | "\u{feff}"
+}
+
+// The novel's data begins at byte 61.
+type DataOffset = Int where 61 <= it < 94
+
+test "padding after a record that's cut short doesn't change its report" (
+  size: DataOffset,
+  fillers: List<Filler>,
+  is_last: Bool,
+) with scenarios {
+  cut = packed_novel()[..size]
+  padding = fillers.map(filler => filler.text).join("")
+  next = if is_last { List<u8>() } else { packed_novel() }
+  with_tool(() => {
+    expect run_command("to-text", input: concat([cut, padding, next]))
+      == run_command("to-text", input: concat([cut, next]))
+  })
+}
