@@ -28,7 +28,8 @@
   length, the record is skipped. A stray terminator makes two pieces, and each is reported.
 - A damaged record ends early if another leader and directory begin inside it, since it may have lost
   its terminator. If the next record has no directory to find, the two share one report.
-- Byte-order marks, line endings, spaces, NULs and Ctrl-Z around ISO 2709 records are ignored.
+- Byte-order marks, line endings, spaces, NULs and Ctrl-Z around ISO 2709 records are ignored. That
+  includes any at the end of a record that's cut short, so its report doesn't count them.
 - The directory gives the order of the fields. Data that was stored in another order is written back
   in that one, so such a record has the same fields but not the same bytes.
 - A tag is three ASCII letters or digits, an indicator is any printable ASCII, and a subfield code is

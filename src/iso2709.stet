@@ -119,9 +119,9 @@ spec fn is_directory_of(bytes: [u8], entries: [Entry]) -> Bool {
     and every i in 0..entries.size { is_entry(bytes[24..base - 1], i, entries[i]) }
 }
 
-// The data ends at the record terminator, or where the record was cut short.
+// The data ends at the record terminator, or where the record was cut short, before any padding.
 spec fn room_for_data(bytes: [u8], entry_count: Int) -> Int {
-  end = if bytes.last() == some(0x1d) { bytes.size - 1 } else { bytes.size }
+  end = if bytes.last() == some(0x1d) { bytes.size - 1 } else { unpadded_size(bytes) }
   end - (24 + 12 * entry_count + 1)
 }
 
@@ -160,7 +160,8 @@ pub fn decode(bytes: [u8]) -> Decoded {
   header = read_header(bytes)
   entries = read_directory(bytes, header.base)
   is_terminated = bytes[bytes.size - 1] == record_terminator
-  data = bytes[header.base..if is_terminated { bytes.size - 1 } else { bytes.size }]
+  size = unpadded_size(bytes)
+  data = bytes[header.base..if is_terminated { size - 1 } else { size }]
 
   prove is_directory_of(bytes, entries)
   prove every listed: List<Entry> {
@@ -177,7 +178,7 @@ pub fn decode(bytes: [u8]) -> Decoded {
 
   var problems = List<Problem>()
   if not is_terminated { problems.push(:unterminated_record) }
-  if header.length != bytes.size { problems.push(:record_length(header.length, bytes.size)) }
+  if header.length != size { problems.push(:record_length(header.length, size)) }
   add_entries_at_fault(edit problems, entries, data.size)
   if not problems.is_empty() { fail Damaged { problems } }
 
@@ -347,6 +348,28 @@ pub fn padding_size(bytes: [u8]) -> Size {
 
   var size = bytes.skip(0, padding)
   while bytes[size..].starts_with("\u{feff}") { size = bytes.skip(size + 3, padding) }
+  size
+}
+
+// Only a record that has lost its terminator can have padding at its end.
+fn unpadded_size(bytes: [u8]) -> Size {
+  claim never panics
+  claim terminates
+  claim result <= bytes.size and every at in result..bytes.size { is_padding(bytes, at) }
+  claim bytes.get(result - 1) is not some('\r' | '\n' | ' ' | 0 | 0x1a)
+    and not is_mark_at(bytes, result - 3)
+
+  var size = bytes.size
+  while size > 0 {
+    if padding.has(bytes[size - 1]) {
+      size -= 1
+    } else if bytes[..size].ends_with("\u{feff}") {
+      size -= 3
+    } else {
+      break
+    }
+  }
+
   size
 }
 
