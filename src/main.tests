@@ -564,3 +564,12 @@ test "padding after a record that's cut short doesn't change its report" (
       == run_command("to-text", input: concat([cut, next]))
   })
 }
+
+test "blanks typed as spaces at the end of a control field aren't lost silently" with scenarios {
+  input = "LEADER 00000nam a2200000 i 4500\n008 891101s1990    maua   j      000 0 eng  \n"
+  with_tool(() => {
+    expect run_command("to-marc -o out", input: input) == CommandResult {
+      stderr: "marc: record 1, line 2: warning: left out the spaces at the end of field 008 (write # for a blank)\n",
+    }
+  })
+}
