@@ -573,3 +573,27 @@ test "blanks typed as spaces at the end of a control field aren't lost silently"
     }
   })
 }
+
+test "a text with spaces for its blanks gives the same record, or says where it doesn't" (
+  plans: List<FieldPlan>,
+) with scenarios {
+  original = planned_record(plans)
+  lines = notation.format(original).lines().map(line => {
+    (coded, subfields) = line.cut('$')
+    coded.replace("#", " ") + (subfields.map(rest => "${rest}") else "")
+  })
+
+  with_tool(() => {
+    result = run_command("to-marc -o out", input: lines.join("\n"))
+
+    // A blank indicator at the end of a line is missed, so its record is refused.
+    is_refused = plans.any(plan => plan is :data(_, _, none, subfields) and subfields.is_empty())
+    expect result.exit_code == if is_refused { 1 } else { 0 }
+    if is_refused { return }
+
+    fields = iso2709.decode(read_file_bytes("out") else []).record.fields
+    for index, typed in original.fields {
+      expect (fields[index] != typed) == result.stderr.contains("line {index + 2}: warning: ")
+    }
+  })
+}
