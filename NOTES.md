@@ -41,7 +41,8 @@
   such as a title that has wrapped at LEADERSHIP, is a mistake in the record above.
 - A field's line that has `LEADER ` in it and ends with `4500` is refused, since it's probably two
   records that were joined. If a field really ends that way, its last 0 is written as `{U+0030}`.
-- Text may have CR LF line endings and byte-order marks, and a space may be typed for a `#`.
+- Text may have CR LF line endings and byte-order marks, and a space may be typed for a `#`, but not
+  at the end of a line. Spaces there are left out, with a warning if it's a control field.
 - A lone CR, VT, FF, U+0085, U+2028 or U+2029 inside a field's line is refused, since an editor may
   show it as two lines.
 - A report counts records and lines from 1, and bytes from 0.

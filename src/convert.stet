@@ -4,7 +4,7 @@ import ./iso2709
 import ./layout { fits, is_stored_in }
 import ./messages
 import ./notation
-import ./record { Record, record_terminator }
+import ./record { Record, is_control, record_terminator }
 
 // A well-formed record that goes to text and back has the same leader, and the same fields in
 // order.
@@ -255,6 +255,13 @@ fn pack_record(
     tally.report("line {line}", "skipped: {messages.too_long(parsed, excess)}")
     tally.skipped += 1
     return
+  }
+
+  // The ends of lines are ignored, but in a control field each position has a meaning.
+  for index, field in parsed.fields {
+    if is_control(field.tag) and lines[index + 1].ends_with(" ") {
+      tally.report("line {first_line + 1 + index}", "warning: {messages.trimmed(field.tag)}")
+    }
   }
 
   tally.keep(bytes, write)

@@ -2,7 +2,7 @@
 import ./directory { Entry }
 import ./iso2709
 import ./notation
-import ./record { Record }
+import ./record { Record, Tag }
 
 pub fn damage(damaged: iso2709.Damaged) -> Text { damaged.problems.map(describe_damage).join("; ") }
 
@@ -29,6 +29,10 @@ fn listed(entries: [Entry]) -> Text {
 
 pub fn unused(count: Int) -> Text {
   "left out {count.with_noun("byte", "bytes")} that no field covers"
+}
+
+pub fn trimmed(tag: Tag) -> Text {
+  "left out the spaces at the end of field {tag} (write # for a blank)"
 }
 
 pub fn mistake(problem: notation.Problem) -> Text {
