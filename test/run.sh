@@ -37,6 +37,10 @@ for rest in 'in.mrc -o hard.mrc' 'in.mrc >> in.mrc' 'in.mrc 1<> link.mrc' '-o - 
   cmp before.mrc in.mrc
 done
 
+# If standard error is the input too, even the refusal would change it.
+expect_exit 2 sh -c '"$PROGRAM" to-text in.mrc >> in.mrc 2>&1'
+cmp before.mrc in.mrc
+
 # A device can be both, and the shell can redirect to any other file.
 "$PROGRAM" to-text < /dev/null > /dev/null
 "$PROGRAM" to-text < in.mrc > redirected.txt
