@@ -41,6 +41,19 @@ done
 expect_exit 2 sh -c '"$PROGRAM" to-text in.mrc >> in.mrc 2>&1'
 cmp before.mrc in.mrc
 
+# No report reaches the input, however the two are named.
+{ echo junk; cat in.mrc; } > given
+cp given given.before
+ln -s given given.link
+for command in to-text to-marc; do
+  for source in 'given' '< given' 'given -o result' '-o result < given.link'; do
+    for errors in '2>> given' '2<> given' '2>> given.link' '>> given 2>&1' '1<> given 2>&1'; do
+      expect_exit 2 sh -c "\"\$PROGRAM\" $command $source $errors"
+      cmp given.before given
+    done
+  done
+done
+
 # A device can be both, and the shell can redirect to any other file.
 "$PROGRAM" to-text < /dev/null > /dev/null
 "$PROGRAM" to-text < in.mrc > redirected.txt
