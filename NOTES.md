@@ -24,6 +24,7 @@
 - If records were skipped and none converted, the output file is left as it was.
 - An output that's the same file as the input is refused, with exit code 2, even if the shell
   redirects it. But after `> input` the shell has already emptied the file, and a pipe hides it.
+  If standard error is the input, the refusal has no message.
 - A record ends at its first record terminator, whatever its leader says. If the leader gives another
   length, the record is skipped. A stray terminator makes two pieces, and each is reported.
 - A damaged record ends early if another leader and directory begin inside it, since it may have lost

@@ -22,7 +22,7 @@ Files is cli.Cli { input as "FILE", output as "-o --output FILE" }
 const records_skipped: u8 = 1
 const could_not_run: u8 = 2
 
-type Stop = output_is_input | nothing_converted
+type Stop = output_is_input | errors_go_to_input | nothing_converted
 
 // The only way that a file is changed is by one all-or-nothing save, once the input has been
 // checked against that same path.
@@ -34,6 +34,7 @@ claim before io.save_or_print(saved, _) {
 
 const standard_input: Path = "/dev/stdin"
 const standard_output: Path = "/dev/stdout"
+const standard_error: Path = "/dev/stderr"
 
 // A terminal or a socket can be both the input and the output, so only a regular file counts.
 fn are_one_file(source: Path, target: Path) -> Bool {
@@ -41,12 +42,15 @@ fn are_one_file(source: Path, target: Path) -> Bool {
   output.kind is :file and io.stat(source) is some(input) and input.is_same_file(output)
 }
 
-// Fails if the input is the output, even through a link or as in `< a.mrc` or `>> a.mrc`.
+// Fails if the input is the output or standard error, even through a link or as in `< a.mrc` or
+// `>> a.mrc`.
 fn open_input(source: Path?, target: Path?) -> io.Reader {
   claim if succeeds {
     are_one_file(source else standard_input, target else standard_output) returned false
+      and are_one_file(source else standard_input, standard_error) returned false
   }
 
+  if are_one_file(source else standard_input, standard_error) { fail Stop.errors_go_to_input }
   if are_one_file(source else standard_input, target else standard_output) {
     fail Stop.output_is_input
   }
@@ -99,6 +103,7 @@ fn main() -> u8 {
   tally = run(options.command) catch e {
     return match e {
       Stop(:output_is_input) => io.report(could_not_run, "marc: the output would replace the input")
+      Stop(:errors_go_to_input) => could_not_run  // A message would go there too.
       Stop(:nothing_converted) =>
         io.report(records_skipped, "marc: no record converted, so nothing was written")
       io.Error(reason) => io.report(could_not_run, "marc: {reason}")

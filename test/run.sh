@@ -56,6 +56,7 @@ done
 
 # A device can be both, and the shell can redirect to any other file.
 "$PROGRAM" to-text < /dev/null > /dev/null
+"$PROGRAM" to-text in.mrc 2>&- | diff expected -
 "$PROGRAM" to-text < in.mrc > redirected.txt
 diff expected redirected.txt
 
