@@ -11,7 +11,7 @@ part proofs/notation
 import ./escapes {
   add_escaped, escaped_is_tidy, escaped_reads_back, is_one_line, is_tidy, unescape, with_escapes,
 }
-import ./escapes { escaped_zero_reads_the_same, reads_back_before, without_escapes, zeros_are_kept }
+import ./escapes { escaped_zero_reads_the_same, reads_back_before, without_escapes }
 import ./layout { is_subfield }
 import ./record { Field, Flaw, Leader, Record, Tag, is_control, parse_tag, subfield_delimiter }
 

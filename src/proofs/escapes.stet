@@ -79,16 +79,6 @@ pub proof fn reads_back_before(text: [u8], style: Style, tail: [u8], read: [u8])
   rest_reads_back(text, style, true, tail, read)
 }
 
-pub proof fn zeros_are_kept(text: [u8], count: Int, is_start: Bool) {
-  require 0 <= count <= text.size, every i in 0..count { text[i] == '0' }
-  decreases count
-
-  spec spelled = escaped_rest(text, :coded, is_start)
-  claim count <= spelled.size and every i in 0..count { spelled[i] == '0' }
-
-  if count > 0 { zeros_are_kept(text[1..], count - 1, false) }
-}
-
 pub proof fn escaped_zero_reads_the_same(text: [u8], style: Style) {
   decreases text.size
   claim without_escapes(text + `{U+0030}`.bytes, style) == without_escapes(text + ['0'], style)

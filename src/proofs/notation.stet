@@ -90,8 +90,6 @@ proof fn lines_are_plain(record: Record) {
 
 proof fn leader_begins_with_zeros(leader: Leader) {
   claim leader_text(leader).starts_with("LEADER 00000")
-
-  zeros_are_kept(unsized(leader), 5, true)
 }
 
 proof fn field_text_is_tidy(field: Field) {
@@ -166,7 +164,6 @@ proof fn ending_reads_back(text: [u8], parts: [[u8]]) {
 
   if has_leader_ending(text) {
     head = text[..text.size - 1]
-    prove text == head + ['0']
     last_part_grows(head, ['0'])
     last_part_grows(head, `{U+0030}`.bytes)
     last = head.parts('$')[parts.size - 1]
@@ -185,9 +182,7 @@ proof fn last_part_grows(head: [u8], tail: [u8]) {
   (first, after) = head.cut('$')
   if after is some(rest) {
     last_part_grows(rest, tail)
-    parts_join(first, '$', rest)
     parts_join(first, '$', rest + tail)
-    prove head + tail == first + ['$'] + (rest + tail)
   }
 }
 
