@@ -1,6 +1,24 @@
 # Notes
 
 ## Open questions about the spec
+- **Should an empty input empty the output file?** It does, with exit code 0, since a file may have
+  no records. But so `marc to-text a.mrc | sed … | marc to-marc -o a.mrc` wipes a.mrc if sed fails.
+  The alternative is to refuse, which would leave old records in place after a run that has none.
+- **Should `$5 each` in a value be subfield 5?** It is, with no warning, and so is a last `$5`.
+  That's a real subfield, so only a different label, such as `‡a`, would tell it from a price.
+- **Should tags and indicators be checked against MARC 21's lists?** They aren't. So a wrapped line
+  such as `345 p. $b ill.` becomes a field, and a record that has lost both its LEADER line and the
+  blank line above it becomes part of the one before, with no warning.
+- **Should a misspelled LEADER cost the good record above it?** It does, though rule 5 would rather
+  not, and the two count as one in "skipped N of M". Both are left out and the line is reported.
+  Keeping the first would cut a record short whenever a blank line is a slip.
+- **Is a leader and directory inside a field another record, or just text?** The bytes can't say,
+  and each guess can break rule 4 or 5. In a damaged record it's another record, so the report can
+  blame sound fields, and a last field that quotes an empty record's leader adds that record to the
+  output. In a well-formed one it's text, so a record that's cut by exactly the next one's size
+  converts as one with it, if their last fields also line up. The alternative is to warn of both.
+- **What do spaces at the end of a control field mean?** They're left out, with a warning. Keeping
+  them would suit a pasted 008, but would let a stray space change an 001.
 - **Is a record whose leader says MARC-8 always left out?** Plain ASCII reads the same in MARC-8 and
   UTF-8, and many real records are just that. So they convert, with the leader unchanged. One with
   any other character, or with an escape byte, is refused in both directions.
@@ -25,16 +43,17 @@
 - An output that's the same file as the input is refused, with exit code 2, even if the shell
   redirects it. But after `> input` the shell has already emptied the file, and a pipe hides it.
   If standard error is the input, the refusal has no message.
-- A record ends at its first record terminator, whatever its leader says. If the leader gives another
-  length, the record is skipped. A stray terminator makes two pieces, and each is reported.
-- A damaged record ends early if another leader and directory begin inside it, since it may have lost
-  its terminator. If the next record has no directory to find, the two share one report.
+- A record ends at its first record terminator, whatever its leader says. If the leader gives
+  another length, the record is skipped. A stray terminator makes two pieces, and each is reported.
+- A damaged record ends early if another leader and directory begin inside it, since it may have
+  lost its terminator. If the next record has no directory to find, the two share one report.
 - Byte-order marks, line endings, spaces, NULs and Ctrl-Z around ISO 2709 records are ignored. That
   includes any at the end of a record that's cut short, so its report doesn't count them.
 - The directory gives the order of the fields. Data that was stored in another order is written back
   in that one, so such a record has the same fields but not the same bytes.
-- A tag is three ASCII letters or digits, an indicator is any printable ASCII, and a subfield code is
-  the same but not a space. A record may have no fields, a field no subfields, and a value no text.
+- A tag is three ASCII letters or digits, an indicator is any printable ASCII, and a subfield code
+  is the same but not a space. A record may have no fields, a field no subfields, and a value no
+  text.
 - In text, a blank line that's followed by anything but a LEADER line refuses the record above it
   too, since guessing could cut a record short or merge two. Each such line is reported, but
   under that record's number, since only a LEADER line begins a record in the count.
@@ -43,7 +62,7 @@
 - A field's line that has `LEADER ` in it and ends with `4500` is refused, since it's probably two
   records that were joined. If a field really ends that way, its last 0 is written as `{U+0030}`.
 - Text may have CR LF line endings and byte-order marks, and a space may be typed for a `#`, but not
-  at the end of a line. Spaces there are left out, with a warning if it's a control field.
+  at the end of a line.
 - A lone CR, VT, FF, U+0085, U+2028 or U+2029 inside a field's line is refused, since an editor may
   show it as two lines.
 - A report counts records and lines from 1, and bytes from 0.

@@ -21,8 +21,8 @@ reported on standard error and skipped, and the rest still convert:
 
     marc: record 2, byte 94: skipped: fields overlap: 001 (start 0, length 4), 245 (start 3, length 20)
 
-The exit code is 0 if every record converted, 1 if any was skipped, and 2 for a wrong command or a
-file that can't be read or written.
+The exit code is 0 if every record converted, even with a warning, 1 if any was skipped, and 2 for
+a wrong command or a file that can't be read or written.
 
 ## The notation
 
@@ -32,6 +32,7 @@ file that can't be read or written.
 - A subfield is a space, `$`, its code, a space and its value. Any further spaces are part of the
   value, except at the end of a line.
 - `#` is a blank in the leader, control fields and indicators. In a subfield it's just `#`.
+- A field is all on one line, however long, so don't let an editor wrap it.
 
 | Write | For |
 |-|-|
@@ -55,7 +56,7 @@ tags, indicators, subfield codes and MARC-8, and shares no code with the checks.
 for every record:
 
 - A well-formed record comes back from text with the same leader, and every field intact and in
-  order. That's for the text as `to-text` writes it.
+  order. That's for the text as `to-text` writes it. Bytes that belong to no field aren't kept.
 - In a record that's written, every length and offset counts bytes, and each directory entry points
   at exactly its field, in order. Whatever was typed, no field has a terminator inside it, a control
   field has no subfields, and any other has two indicators and a code for each subfield.
@@ -63,9 +64,11 @@ for every record:
 - The reader accepts every well-formed record and no other, so never one whose fields overlap or run
   past its end. It gives back the same fields in the directory's order, so reading undoes writing.
 - If a refused record has a leader and a directory that can be read, the reader names all the
-  entries that overlap or run past the end, and no others. If not, it names none.
-- In text that's accepted, each line below the leader is blank or becomes the next field. If a
-  record goes on after a blank line, each line where it does is named as a mistake.
+  entries that overlap or run past the end, and no others. If not, it names none. Finding where a
+  damaged record ends is only tested, and can go wrong if a field quotes another record.
+- In text that's accepted, each line below the leader is blank or becomes the next field, and has no
+  other kind of line ending inside it. If a record goes on after a blank line, each line where it
+  does is named as a mistake.
 
 These are proved for a whole run, unless reading or writing a file fails:
 
@@ -85,8 +88,10 @@ The proofs stop at the standard library's reader and its save. These are only te
   independent writer packed, the largest records, and each character that a value can hold, at both
   of its ends.
 - Text that has been edited: what an editor adds is ignored, a mistake is refused, and what's typed
-  on one line changes no other field.
-- The wording of the reports, with their tags, record numbers, lines and offsets. Generated files
-  and texts have several bad records among good ones.
-- That the check finds an output that's the input, through a link or a redirection.
+  on one line changes no other field. A LEADER line that's joined to the line above is refused, and
+  a line that wraps at the word LEADER doesn't cut its record short.
+- The warnings, and the wording of the reports, with their tags, record numbers, lines and offsets.
+  Generated files and texts have several bad records among good ones.
+- That the check finds an output or a standard error that's the input, through a link or a
+  redirection.
 - That an output file is never left half written, on a simulated disk that fails or loses power.
