@@ -597,3 +597,59 @@ test "a text with spaces for its blanks gives the same record, or says where it 
     }
   })
 }
+
+const no_records = CommandResult {
+  exit_code: 1,
+  stderr: "marc: the input has no records, so nothing was written\n",
+}
+
+test "a pipe whose last step gets nothing leaves the catalog alone" with scenarios {
+  catalog = packed(
+    "00062nam a2200049 i 4500001000300000245000900003^b1^10|aEmma^~"
+      + "00073nam a2200049 i 4500001000300000245002000003^b2^14|aLes Misérables^~"
+  )
+  stdout = """
+    LEADER 00000nam#a2200000#i#4500
+    001 b1
+    245 10 $a Emma
+
+    LEADER 00000nam#a2200000#i#4500
+    001 b2
+    245 14 $a Les Misérables
+
+
+    """
+  with_tool(() => {
+    write_file("a.mrc", catalog)
+    expect run_command("to-marc -o a.mrc", input: "") == no_records
+    expect run_command("to-text a.mrc") == CommandResult { stdout }
+  })
+}
+
+test "blank lines and padding aren't records" with scenarios {
+  with_tool(() => {
+    expect run_command("to-marc", input: "\u{feff}\r\n  \n\n") == no_records
+    write_file("padding.mrc", "\r\n\u{0}\u{0}\u{1a}")
+    expect run_command("to-text padding.mrc -o new.txt") == no_records
+    expect run_command("to-marc new.txt")
+      == CommandResult { exit_code: 2, stderr: "marc: \"new.txt\": no such file or folder\n" }
+  })
+}
+
+test "a record that has no fields is still a record" with scenarios {
+  text = "LEADER 00000nam#a2200000#i#4500\n"
+  file = "00026nam a2200025 i 4500\u{1e}\u{1d}"
+  with_tool(() => {
+    expect run_command("to-marc", input: "\n{text}") == CommandResult { stdout: file }
+    expect run_command("to-text", input: file) == CommandResult { stdout: "{text}\n" }
+  })
+}
+
+test "a refusal with exit code 2 comes before the one for having no records" with scenarios {
+  with_tool(() => {
+    write_file("empty.mrc", "")
+    expect run_command("to-text empty.mrc -o empty.mrc")
+      == CommandResult { exit_code: 2, stderr: "marc: the output would replace the input\n" }
+    expect run_command("to-text empty.mrc -o missing/out").exit_code == 2
+  })
+}
