@@ -81,6 +81,9 @@ fn run(command: Command) -> Tally {
   target = files.output?.path()
   var input = open_input(files.input?.path(), target), tally = Tally {}
   io.save_or_print(target, write => {
+    // The save only goes ahead if this succeeds, so never without a record to put in the file.
+    claim if succeeds { convert.Tally.keep returned _ }
+
     tally = match command {
       :to_text(_) => convert.to_text(edit input, write)
       :to_marc(_) => convert.to_marc(edit input, write)
@@ -94,9 +97,9 @@ fn run(command: Command) -> Tally {
 }
 
 fn main() -> u8 {
-  // A script can trust an exit code of 0 to mean that nothing was skipped.
+  // A script can trust an exit code of 0 to mean that something converted, and nothing was skipped.
   claim if result == 0 {
-    run never failed and every run returned tally { tally.skipped == 0 }
+    run never failed and every run returned tally { tally.converted > 0 and tally.skipped == 0 }
   }
 
   options = cli.read<Options>("marc") catch e { return cli.report(e) }

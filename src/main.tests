@@ -653,3 +653,32 @@ test "a refusal with exit code 2 comes before the one for having no records" wit
     expect run_command("to-text empty.mrc -o missing/out").exit_code == 2
   })
 }
+
+table Blank       | text: Str {
+  line_feed       | "\n"
+  line_ending     | "\r\n"
+  white_space     | " \t\u{c}\n"
+  byte_order_mark | "\u{feff}"
+}
+
+test "an input that has only what's ignored changes no file" (
+  fillers: List<Filler>,
+  blanks: List<Blank>,
+  is_text: Bool,
+) with scenarios {
+  (command, input) = if is_text {
+    ("to-marc", blanks.map(blank => blank.text).join(""))
+  } else {
+    ("to-text", fillers.map(filler => filler.text).join(""))
+  }
+
+  with_tool(() => {
+    write_file("given", input)
+    for target in ["", " -o -", " -o out", " -o new"] {
+      expect run_command("{command}{target}", input: input) == no_records
+      expect run_command("{command} given{target}") == no_records
+    }
+
+    expect read_file("out") == "old" and read_file("new") is none
+  })
+}
