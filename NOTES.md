@@ -1,9 +1,6 @@
 # Notes
 
 ## Open questions about the spec
-- **Should an empty input empty the output file?** It does, with exit code 0, since a file may have
-  no records. But so `marc to-text a.mrc | sed … | marc to-marc -o a.mrc` wipes a.mrc if sed fails.
-  The alternative is to refuse, which would leave old records in place after a run that has none.
 - **Should `$5 each` in a value be subfield 5?** It is, with no warning, and so is a last `$5`.
   That's a real subfield, so only a different label, such as `‡a`, would tell it from a price.
 - **Should tags and indicators be checked against MARC 21's lists?** They aren't. So a wrapped line
@@ -37,9 +34,12 @@
 5. One bad record doesn't cost me the good ones, and no record is dropped without my being told.
 6. Nothing that I type into a field can break the structure of the file that's written.
 7. My input file is never overwritten, and an output file is never left half written.
+8. A conversion that yields no record never creates, empties or replaces the file after `-o`, and
+   never exits with 0.
 
 ## Other rules
-- If records were skipped and none converted, the output file is left as it was.
+- An input has no records if it's empty, or has only what's ignored around records. Its refusal has
+  a different message from a run that skips every record, and those with exit code 2 come first.
 - An output that's the same file as the input is refused, with exit code 2, even if the shell
   redirects it. But after `> input` the shell has already emptied the file, and a pipe hides it.
   If standard error is the input, the refusal has no message.

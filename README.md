@@ -21,8 +21,14 @@ reported on standard error and skipped, and the rest still convert:
 
     marc: record 2, byte 94: skipped: fields overlap: 001 (start 0, length 4), 245 (start 3, length 20)
 
-The exit code is 0 if every record converted, even with a warning, 1 if any was skipped, and 2 for
-a wrong command or a file that can't be read or written.
+The exit code is 0 if every record converted, even with a warning, 1 if any was skipped or the input
+has none, and 2 for a wrong command or a file that can't be read or written. If no record converts,
+nothing is written, and the file after `-o` is left as it was, or isn't created.
+
+**Write to a new name,** and check the result before you replace the original. The tool can't know
+that an earlier step in a pipe stopped halfway, or skipped a record. So
+`marc to-text a.mrc | sed … | marc to-marc -o a.mrc` replaces a.mrc with whatever records reach the
+last step, and can exit with 0.
 
 ## The notation
 
@@ -75,10 +81,11 @@ These are proved for a whole run, unless reading or writing a file fails:
 - Both commands read to the end. Each byte that's read goes to exactly one record, apart from
   padding, and so does each line that isn't blank.
 - Each of those records is either converted, or reported on standard error and counted as skipped.
-  The exit code is never 0 if one was skipped.
+  The exit code is never 0 if one was skipped, or if none converted.
 - In ISO 2709, a record that's refused never takes in a good one that follows it. In text, a record
   runs to the next LEADER line.
 - The only way that a file is changed by name is one save, after the check that it isn't the input.
+  That save is called off unless a record has converted.
 - The tool's own code never panics, short of running out of memory or a count passing 2^56.
 
 The proofs stop at the standard library's reader and its save. These are only tested:
@@ -94,4 +101,5 @@ The proofs stop at the standard library's reader and its save. These are only te
   Generated files and texts have several bad records among good ones.
 - That the check finds an output or a standard error that's the input, through a link or a
   redirection.
+- That a save which is called off leaves the output file as it was, or doesn't create it.
 - That an output file is never left half written, on a simulated disk that fails or loses power.

@@ -19,10 +19,10 @@ data Files {
 Options is cli.Cli { command as "COMMAND" }
 Files is cli.Cli { input as "FILE", output as "-o --output FILE" }
 
-const records_skipped: u8 = 1
+const not_converted: u8 = 1
 const could_not_run: u8 = 2
 
-type Stop = output_is_input | errors_go_to_input | nothing_converted
+type Stop = output_is_input | errors_go_to_input | no_records | nothing_converted
 
 // The only way that a file is changed is by one all-or-nothing save, once the input has been
 // checked against that same path.
@@ -82,15 +82,16 @@ fn run(command: Command) -> Tally {
   var input = open_input(files.input?.path(), target), tally = Tally {}
   io.save_or_print(target, write => {
     // The save only goes ahead if this succeeds, so never without a record to put in the file.
-    claim if succeeds { convert.Tally.keep returned _ }
+    claim if succeeds { convert.Tally.keep.calls.size > 0 }
 
     tally = match command {
       :to_text(_) => convert.to_text(edit input, write)
       :to_marc(_) => convert.to_marc(edit input, write)
     }
 
-    // The input is probably the wrong file, so this mustn't replace the output with an empty one.
-    if tally.converted == 0 and tally.skipped > 0 { fail Stop.nothing_converted }
+    // Either a step before this one has failed, or the input is probably the wrong file.
+    if tally.total() == 0 { fail Stop.no_records }
+    if tally.converted == 0 { fail Stop.nothing_converted }
   })
 
   tally
@@ -107,12 +108,14 @@ fn main() -> u8 {
     return match e {
       Stop(:output_is_input) => io.report(could_not_run, "marc: the output would replace the input")
       Stop(:errors_go_to_input) => could_not_run  // A message would go there too.
+      Stop(:no_records) =>
+        io.report(not_converted, "marc: the input has no records, so nothing was written")
       Stop(:nothing_converted) =>
-        io.report(records_skipped, "marc: no record converted, so nothing was written")
+        io.report(not_converted, "marc: no record converted, so nothing was written")
       io.Error(reason) => io.report(could_not_run, "marc: {reason}")
     }
   }
 
   if tally.skipped == 0 { return 0 }
-  io.report(records_skipped, "marc: skipped {tally.skipped} of {tally.total()} records")
+  io.report(not_converted, "marc: skipped {tally.skipped} of {tally.total()} records")
 }

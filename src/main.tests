@@ -16,6 +16,11 @@ const novel_text = """
 
   """
 
+const no_records = CommandResult {
+  exit_code: 1,
+  stderr: "marc: the input has no records, so nothing was written\n",
+}
+
 // Runs a test's commands on a machine that starts with these files.
 fn with_tool(scene: fn()) {
   scenarios.run(main, autostart: false, files: [("out", "old")], () => {
@@ -31,7 +36,7 @@ test "to-text reads a file or standard input, and writes a file or standard outp
     expect run_command("to-text - -o -", input: packed_novel()).stdout == novel_text
     expect run_command("to-text in.mrc -o out") == CommandResult {}
     expect read_file("out") == novel_text
-    expect run_command("to-text", input: "") == CommandResult {}
+    expect run_command("to-text", input: "") == no_records
   })
 }
 
@@ -134,7 +139,7 @@ test "blank lines between records are optional, and Windows line endings are fin
   with_tool(() => {
     expect run_command("to-marc -o out", input: input) == CommandResult {}
     expect read_file_bytes("out") == concat([packed_novel(), packed_novel(), packed_novel()])
-    expect run_command("to-marc", input: "\n \n") == CommandResult {}
+    expect run_command("to-marc", input: "\n \n") == no_records
   })
 }
 
@@ -162,7 +167,10 @@ test "mistakes are reported by line, and the rest still convert" with scenarios 
 test "a file comes back from text byte for byte" (plans: List<List<FieldPlan>>) with scenarios {
   file = plans.flat_map(fields => iso2709.encode(planned_record(fields)))
   with_tool(() => {
-    expect run_command("to-text -o text", input: file) == CommandResult {}
+    result = run_command("to-text -o text", input: file)
+    expect result == if plans.is_empty() { no_records } else { CommandResult {} }
+    if plans.is_empty() { return }
+
     expect run_command("to-marc text -o out") == CommandResult {}
     expect read_file_bytes("out") == file
   })
@@ -245,6 +253,11 @@ fn damaged(record: Record, damage: Damage) -> List<u8> {
 
 // Checks the exit code and standard error, which has a line for each place and then a summary.
 fn expect_reports(result: CommandResult, places: [Text], converted: Int, skipped: Int) {
+  if converted + skipped == 0 {
+    expect result == no_records
+    return
+  }
+
   expect result.exit_code == if skipped == 0 { 0 } else { 1 }
   var expected = places.map(place => "marc: {place}")
   if skipped > 0 {
@@ -288,7 +301,7 @@ test "each record of a damaged file is converted or reported" (stored: Stored) w
   with_tool(() => {
     result = run_command("to-text -o out", input: input)
     expect_reports(result, places, converted, places.size)
-    expect read_file("out") == if converted == 0 and not places.is_empty() { "old" } else { text }
+    expect read_file("out") == if converted == 0 { "old" } else { text }
   })
 }
 
@@ -375,8 +388,7 @@ test "each record of a mistyped text is converted or reported" (typed: Typed) wi
   with_tool(() => {
     result = run_command("to-marc -o out", input: lines.join("\n"))
     expect_reports(result, places, kept.size, outcomes.size - kept.size)
-    expect read_file_bytes("out")
-      == if kept.is_empty() and not places.is_empty() { copy "old".bytes } else { file }
+    expect read_file_bytes("out") == if kept.is_empty() { copy "old".bytes } else { file }
   })
 }
 
@@ -596,11 +608,6 @@ test "a text with spaces for its blanks gives the same record, or says where it 
       expect (fields[index] != typed) == result.stderr.contains("line {index + 2}: warning: ")
     }
   })
-}
-
-const no_records = CommandResult {
-  exit_code: 1,
-  stderr: "marc: the input has no records, so nothing was written\n",
 }
 
 test "a pipe whose last step gets nothing leaves the catalog alone" with scenarios {

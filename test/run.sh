@@ -55,13 +55,26 @@ for command in to-text to-marc; do
 done
 
 # A device can be both, and the shell can redirect to any other file.
-"$PROGRAM" to-text < /dev/null > /dev/null
+expect_exit 1 sh -c '"$PROGRAM" to-text < /dev/null > /dev/null'
+expect_text err 'the input has no records'
 "$PROGRAM" to-text in.mrc 2>&- | diff expected -
 "$PROGRAM" to-text < in.mrc > redirected.txt
 diff expected redirected.txt
 
 expect_exit 0 "$PROGRAM" to-marc -o back.mrc < in.txt
 cmp in.mrc back.mrc
+
+# A step that fails in a pipe leaves the last one nothing, and no file is changed or made.
+mkdir edits
+cp in.mrc edits/a.mrc
+for steps in "to-text edits/a.mrc | sed 's/Emma/Persuasion'" 'to-text mistyped.mrc'; do
+  for target in a.mrc new.mrc; do
+    expect_exit 1 sh -c "\"\$PROGRAM\" $steps | \"\$PROGRAM\" to-marc -o edits/$target"
+    expect_text err 'the input has no records'
+    cmp in.mrc edits/a.mrc
+    [ "$(ls -A edits)" = a.mrc ]
+  done
+done
 
 expect_exit 2 "$PROGRAM" to-text missing
 expect_text err 'no such file or folder'
