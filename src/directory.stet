@@ -58,8 +58,11 @@ pub fn overlapping(entries: [Entry]) -> List<Entry> {
 
   var found = List<Entry>()
   if is_in_sequence(entries) { return found }  // Nearly every record is, and this is much quicker.
-  for index, entry in entries {
-    if overlaps_another(entries, index) { found.push(entry) }
+  for index, is_shared in mark_shared(entries) {
+    invariant found
+      == range_list(0, index).filter(i => shares_a_byte(entries, i)).map(i => entries[i])
+
+    if is_shared { found.push(entries[index]) }
   }
 
   found
@@ -81,13 +84,55 @@ fn is_in_sequence(entries: [Entry]) -> Bool {
   true
 }
 
-fn overlaps_another(entries: [Entry], index: Size) -> Bool {
-  require index < entries.size
-  claim result == shares_a_byte(entries, index)
+// Says for each entry whether it shares a byte. Comparing every pair would be too slow, since the
+// records in a damaged file can all have the same thousands of entries. So they're taken by their
+// starts, and each is compared with just the one before it that reaches furthest.
+fn mark_shared(entries: [Entry]) -> List<Bool> {
+  claim result.size == entries.size
+  claim every i in 0..entries.size { result[i] == shares_a_byte(entries, i) }
 
-  for other_index, other in entries {
-    if other_index != index and entries[index].overlaps(other) { return true }
+  order = indexes_by_start(entries)
+  var marks = List.filled(entries.size, false), furthest = 0
+  for at, next in order {
+    invariant 0 <= furthest < max(at, 1) and marks.size == entries.size
+    invariant every i in 0..marks.size {
+      if marks[i] { shares_a_byte(entries, i) }
+    }
+
+    invariant every i in 0..at { entries[order[i]].end() <= entries[order[furthest]].end() }
+
+    // Of the entries that aren't marked, only the furthest can overlap one that's still to come.
+    invariant every i in 0..at {
+      every j in 0..order.size {
+        if j != i and entries[order[i]].overlaps(entries[order[j]]) {
+          marks[order[i]] or (i == furthest and j >= at)
+        }
+      }
+    }
+
+    earlier = order[furthest]
+    if at > 0 and entries[next].overlaps(entries[earlier]) {
+      marks[earlier] = true
+      marks[next] = true
+    }
+
+    if entries[next].end() > entries[earlier].end() { furthest = at }
   }
 
-  false
+  marks
+}
+
+fn indexes_by_start(entries: [Entry]) -> List<Int> {
+  claim result.size == entries.size
+  claim every index in result { 0 <= index < entries.size }
+  claim every index in 0..entries.size { result.has(index) }
+  claim every j in 0..result.size {
+    every i in 0..j {
+      result[i] != result[j] and entries[result[i]].start <= entries[result[j]].start
+    }
+  }
+
+  var order = List.filled_by(entries.size, index => index)
+  order.sort_by_int(index => entries[index].start)
+  order
 }
