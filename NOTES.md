@@ -36,6 +36,8 @@
 7. My input file is never overwritten, and an output file is never left half written.
 8. A conversion that yields no record never creates, empties or replaces the file after `-o`, and
    never exits with 0.
+9. A damaged file no larger than one record may be, 99,999 bytes, is dealt with in a few seconds at
+   most.
 
 ## Other rules
 - An input has no records if it's empty, or has only what's ignored around records. Its refusal has

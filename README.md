@@ -99,6 +99,8 @@ The proofs stop at the standard library's reader and its save. These are only te
   a line that wraps at the word LEADER doesn't cut its record short.
 - The warnings, and the wording of the reports, with their tags, record numbers, lines and offsets.
   Generated files and texts have several bad records among good ones.
+- That a damaged file of up to 99,999 bytes takes a few seconds at most. The slowest that's known
+  has 4,000 leaders in one directory, and takes under two.
 - That the check finds an output or a standard error that's the input, through a link or a
   redirection.
 - That a save which is called off leaves the output file as it was, or doesn't create it.

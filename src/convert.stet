@@ -134,6 +134,12 @@ fn unpack_record(
 // A record that has lost its terminator runs into the next one, which may be fine. If so, this
 // lowers `size` to where that one begins.
 fn decode_first(bytes: [u8], edit size: Size) -> iso2709.Decoded {
+  // Many records may have run together, so all the rest is only tried if it could be one record.
+  if not iso2709.has_stated_length(bytes) {
+    size = iso2709.find_next_leader(bytes) else bytes.size
+    return iso2709.decode(bytes[..size])
+  }
+
   iso2709.decode(bytes) catch damaged {
     size = iso2709.find_next_leader(bytes) else fail damaged
     iso2709.decode(bytes[..size])

@@ -387,6 +387,13 @@ spec fn is_mark_at(bytes: [u8], at: Int) -> Bool {
     and bytes.get(at + 2) == some(0xbf)
 }
 
+// True if `bytes` is as long as its leader says.
+pub fn has_stated_length(bytes: [u8]) -> Bool {
+  claim if decode(bytes) succeeds { result }
+
+  bytes.slice(0, 5) is some(digits) and digits.parse_digits(10) == some(bytes.size)
+}
+
 // Returns the first position after 0 that has a leader and a whole directory.
 pub fn find_next_leader(bytes: [u8]) -> Size? {
   claim if result is some(at) { 0 < at < bytes.size }
