@@ -1,28 +1,7 @@
 # Notes
 
 ## Open questions about the spec
-- **Should `$5 each` in a value be subfield 5?** It is, with no warning, and so is a last `$5`.
-  That's a real subfield, so only a different label, such as `‡a`, would tell it from a price.
-- **Should tags and indicators be checked against MARC 21's lists?** They aren't. So a wrapped line
-  such as `345 p. $b ill.` becomes a field, and a record that has lost both its LEADER line and the
-  blank line above it becomes part of the one before, with no warning.
-- **Should a misspelled LEADER cost the good record above it?** It does, though rule 5 would rather
-  not, and the two count as one in "skipped N of M". Both are left out and the line is reported.
-  Keeping the first would cut a record short whenever a blank line is a slip.
-- **Is a leader and directory inside a field another record, or just text?** The bytes can't say,
-  and each guess can break rule 4 or 5. In a damaged record it's another record, so the report can
-  blame sound fields, and a last field that quotes an empty record's leader adds that record to the
-  output. In a well-formed one it's text, so a record that's cut by exactly the next one's size
-  converts as one with it, if their last fields also line up. The alternative is to warn of both.
-- **What do spaces at the end of a control field mean?** They're left out, with a warning. Keeping
-  them would suit a pasted 008, but would let a stray space change an 001.
-- **Is a record whose leader says MARC-8 always left out?** Plain ASCII reads the same in MARC-8 and
-  UTF-8, and many real records are just that. So they convert, with the leader unchanged. One with
-  any other character, or with an escape byte, is refused in both directions.
-- **Is a record well-formed if some of its bytes belong to no field?** The spec only names overlaps
-  and overruns. Such a record converts, with a warning that those bytes were left out.
-- **How much is refused when something is too long?** Just that record. As with a damaged directory,
-  it's reported and the rest still convert.
+None.
 
 ## Rules that must always hold
 1. A well-formed record comes back from text with every field intact and in order.
@@ -49,6 +28,11 @@
   another length, the record is skipped. A stray terminator makes two pieces, and each is reported.
 - A damaged record ends early if another leader and directory begin inside it, since it may have
   lost its terminator. If the next record has no directory to find, the two share one report.
+- A leader and directory inside a field are just text if the record around them is well-formed. So
+  one that's cut by exactly the next one's size converts as one with it, if their last fields also
+  line up. In a damaged record they begin another, so its report can blame sound fields, and a last
+  field that quotes an empty record's leader adds that record to the output.
+- Bytes that no field covers are left out, with a warning, and their record converts.
 - Byte-order marks, line endings, spaces, NULs and Ctrl-Z around ISO 2709 records are ignored. That
   includes any at the end of a record that's cut short, so its report doesn't count them.
 - The directory gives the order of the fields. Data that was stored in another order is written back
@@ -64,7 +48,9 @@
 - A field's line that has `LEADER ` in it and ends with `4500` is refused, since it's probably two
   records that were joined. If a field really ends that way, its last 0 is written as `{U+0030}`.
 - Text may have CR LF line endings and byte-order marks, and a space may be typed for a `#`, but not
-  at the end of a line.
+  at the end of a line. Spaces at the end of a control field are left out, with a warning.
 - A lone CR, VT, FF, U+0085, U+2028 or U+2029 inside a field's line is refused, since an editor may
   show it as two lines.
+- Under a leader that says MARC-8, plain ASCII converts with the leader unchanged. An escape byte
+  isn't plain ASCII, so it's refused in both directions.
 - A report counts records and lines from 1, and bytes from 0.

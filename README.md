@@ -48,6 +48,13 @@ last step, and can exit with 0.
 | `{space}` | a space at either end of a value |
 | `{U+200F}` | any character, by its number. Control characters and direction marks are shown this way. |
 
+Take care with LEADER lines, since nothing else begins a record:
+
+- If LEADER is misspelled, the record above is skipped too, and the two count as one.
+- Tags and indicators aren't checked against MARC 21's lists. So a record that has lost both its
+  LEADER line and the blank line above it joins the one before, with no warning. In the same way, a
+  wrapped line such as `345 p. $b ill.` becomes a field.
+
 ## What's left out
 
 - MARC-8. A record whose leader/09 isn't `a` converts only if it's all plain ASCII.
@@ -88,7 +95,7 @@ These are proved for a whole run, unless reading or writing a file fails:
   That save is called off unless a record has converted.
 - The tool's own code never panics, short of running out of memory or a count passing 2^56.
 
-The proofs stop at the standard library's reader and its save. These are only tested:
+The proofs stop at the standard library's reader, its sort and its save. These are only tested:
 
 - That the terminator which the reader drops is put back, and that a converted record reaches the
   output. Whole files make the round trip byte for byte: generated ones, 5,000 records that an

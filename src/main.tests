@@ -689,3 +689,32 @@ test "an input that has only what's ignored changes no file" (
     expect read_file("out") == "old" and read_file("new") is none
   })
 }
+
+test "a misspelled LEADER costs the record above, and the two count as one" with scenarios {
+  leader = "00000nam#a2200000#i#4500"
+  input = "LEADER {leader}\n001 b1\n\nLEADR {leader}\n001 b2\n\nLEADER {leader}\n001 b3\n"
+  with_tool(() => {
+    result = run_command("to-marc", input: input)
+    expect result.stdout.bytes == packed("00041nam a2200037 i 4500001000300000^b3^~")
+    expect_reports(result, ["record 1, line 4"], 1, 1)
+  })
+}
+
+test "a record that has lost its LEADER line and the blank above joins the last" with scenarios {
+  with_tool(() => {
+    expect run_command("to-marc -o out", input: "{novel_text.trim()}\n001 b2\n") == CommandResult {}
+    expect iso2709.decode(read_file_bytes("out") else []).record.fields.last() == field("001", "b2")
+  })
+}
+
+test "a leader and directory inside a field begin a record only in a damaged one" with scenarios {
+  quoting = record_of([field("500", "  |a00026nam a2200025 i 4500")])
+  with_tool(() => {
+    expect run_command("to-text", input: iso2709.encode(quoting))
+      == CommandResult { stdout: notation.format(quoting) }
+
+    result = run_command("to-text", input: damaged(quoting, each(:wrong_length, :overrun)))
+    expect result.stdout == notation.format(record_of([]))
+    expect_reports(result, ["record 1, byte 0"], 1, 1)
+  })
+}
