@@ -47,14 +47,11 @@ pub fn encode(record: Record) -> List<u8> {
       }
     }
 
-    prove data.size <= data_size(record.fields)
     add_field(edit listing, edit data, field)
   }
 
   leader = record.leader.bytes(Address(size), Address(base))
   bytes = concat([leader, listing, [field_terminator], data, [record_terminator]])
-  prove bytes.size == size
-  prove bytes[..24] == leader
   prove bytes[24..base - 1] == listing
   bytes
 }

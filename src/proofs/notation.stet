@@ -180,10 +180,7 @@ proof fn last_part_grows(head: [u8], tail: [u8]) {
   claim (head + tail).parts('$') == texts[..texts.size - 1] + [texts[texts.size - 1] + tail]
 
   (first, after) = head.cut('$')
-  if after is some(rest) {
-    last_part_grows(rest, tail)
-    parts_join(first, '$', rest + tail)
-  }
+  if after is some(rest) { last_part_grows(rest, tail) }
 }
 
 proof fn splits_at_labels(head: [u8], subfields: [[u8]]) {
