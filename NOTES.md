@@ -9,7 +9,8 @@ None.
 3. A field or a record that's too long for the format is refused, and never cut short. Nothing that
    fits is refused for its size.
 4. A record whose fields overlap or run past its end is never converted, and its report names the
-   tags at fault and no others.
+   tags at fault and no others. The one exception is that `repair` may put it right. The other
+   commands never repair anything.
 5. One bad record doesn't cost me the good ones, and no record is dropped without my being told.
 6. Nothing that I type into a field can break the structure of the file that's written.
 7. My input file is never overwritten, and an output file is never left half written.
@@ -17,6 +18,10 @@ None.
    never exits with 0.
 9. A damaged file no larger than one record may be, 99,999 bytes, is dealt with in a few seconds at
    most.
+10. Repair never changes, drops, invents or reorders a field, or a byte of one.
+11. `to-text` accepts every record that repair writes, and repairing that output again changes
+    nothing.
+12. Repair changes or skips no record without my being told.
 
 ## Other rules
 - An input has no records if it's empty, or has only what's ignored around records. Its refusal has
@@ -32,7 +37,8 @@ None.
   one that's cut by exactly the next one's size converts as one with it, if their last fields also
   line up. In a damaged record they begin another, so its report can blame sound fields, and a last
   field that quotes an empty record's leader adds that record to the output.
-- Bytes that no field covers are left out, with a warning, and their record converts.
+- Bytes that no field covers are left out, with a warning, and their record converts. `repair`
+  copies such a record as it is, with no warning.
 - Byte-order marks, line endings, spaces, NULs and Ctrl-Z around ISO 2709 records are ignored. That
   includes any at the end of a record that's cut short, so its report doesn't count them.
 - The directory gives the order of the fields. Data that was stored in another order is written back
@@ -54,3 +60,12 @@ None.
 - Under a leader that says MARC-8, plain ASCII converts with the leader unchanged. An escape byte
   isn't plain ASCII, so it's refused in both directions.
 - A report counts records and lines from 1, and bytes from 0.
+- `repair` finds and numbers records as `to-text` does. So a length that's blank, or begins with a
+  space, is taken for padding, and its record can't be repaired.
+- To be repaired, a record needs one or more entries, each a tag and nine digits, from byte 24 to
+  the next field terminator. The rest has to be one terminated piece for each entry, and no more.
+  Padding is only dropped from its end if it has no record terminator.
+- Entries that each give exactly one piece, a different one each, stay as they are. Otherwise each
+  start has to be above the one before, and the entries take the pieces in order.
+- A repair's report has the tag of each changed entry, even if tags repeat. An empty 001 is shown as
+  `(id )`.
