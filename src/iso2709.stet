@@ -245,7 +245,7 @@ fn read_header(bytes: [u8]) -> Header {
   Header { leader, length: Address(length), base: Address(base) }
 }
 
-fn read_directory(bytes: [u8], base: Address) -> List<Entry> {
+pub fn read_directory(bytes: [u8], base: Address) -> List<Entry> {
   claim if succeeds {
     base == 25 + 12 * result.size and base <= bytes.size and bytes[base - 1] == 0x1e
   }
@@ -349,7 +349,7 @@ pub fn padding_size(bytes: [u8]) -> Size {
 }
 
 // Only a record that has lost its terminator can have padding at its end.
-fn unpadded_size(bytes: [u8]) -> Size {
+pub fn unpadded_size(bytes: [u8]) -> Size {
   claim never panics
   claim terminates
   claim result <= bytes.size and every at in result..bytes.size { is_padding(bytes, at) }

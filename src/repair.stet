@@ -1,0 +1,70 @@
+// Puts right the bookkeeping of a damaged ISO 2709 record whose fields are all still there. The
+// fields are found by their terminators, and their bytes stay where they are.
+import ./directory { Entry }
+import ./iso2709
+import ./record { Address, Record, field_terminator, leader_size, record_terminator }
+
+// These are in the order that they're reported.
+pub type Change = length | layout | base_address | terminator
+
+pub data Repaired { bytes: List<u8>, record: Record, changes: List<Change> }
+
+// Why a record can't be repaired.
+pub type Obstacle =
+  | no_directory
+  | left_over(size: Int)
+  | field_count(entries: Int, pieces: Int)
+  | record_too_long(size: Int)
+  | still_damaged(iso2709.Damaged)
+
+// `damaged` is one record, up to its terminator if it has one.
+pub fn rebuild(damaged: [u8]) -> Repaired {
+  is_terminated = damaged.last() == some(record_terminator)
+  body = damaged[..if is_terminated { damaged.size - 1 } else { iso2709.unpadded_size(damaged) }]
+  length = Address.of(body.size + 1) else fail Obstacle.record_too_long(body.size + 1)
+  (entries, base) = find_directory(body) else fail Obstacle.no_directory
+  data = body[base..]
+  check_pieces(data, entries.size)
+
+  leader = mended_leader(body[..leader_size], length, base)
+  bytes = concat([leader, body[leader_size..], [record_terminator]])
+  decoded = iso2709.decode(bytes) catch damage { fail Obstacle.still_damaged(damage) }
+
+  var changes = leader_changes(body[..leader_size], leader)
+  if not is_terminated { changes.push(:terminator) }
+  Repaired { bytes, record: decoded.record, changes }
+}
+
+// Returns the entries and the true base address, without looking at the leader.
+fn find_directory(body: [u8]) -> (List<Entry>, Address)? {
+  require body.size < iso2709.max_record_bytes
+
+  if body.size < leader_size { return none }
+  base = Address(leader_size + (try body[leader_size..].find(field_terminator)) + 1)
+  entries = iso2709.read_directory(body, base) catch _ { return none }
+  if entries.is_empty() { none } else { (entries, base) }
+}
+
+// A piece runs up to and including a field terminator. Fails unless there's one for each entry.
+fn check_pieces(data: [u8], entry_count: Size) {
+  left_over = data.size - ((data.find_last(field_terminator) else -1) + 1)
+  if left_over > 0 { fail Obstacle.left_over(left_over) }
+  pieces = data.count(byte => byte == field_terminator)
+  if pieces != entry_count { fail Obstacle.field_count(entry_count, pieces) }
+}
+
+fn mended_leader(leader: [u8], length: Address, base: Address) -> List<u8> {
+  require leader.size == leader_size
+
+  concat([length.zero_pad(5), leader[5..10], "22", base.zero_pad(5), leader[17..20], "4500"])
+}
+
+fn leader_changes(before: [u8], after: [u8]) -> List<Change> {
+  require before.size == leader_size, after.size == leader_size
+
+  var changes = List<Change>()
+  if before[..5] != after[..5] { changes.push(:length) }
+  if before[10..12] != after[10..12] or before[20..] != after[20..] { changes.push(:layout) }
+  if before[12..17] != after[12..17] { changes.push(:base_address) }
+  changes
+}
