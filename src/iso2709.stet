@@ -10,7 +10,7 @@ import ./layout { end_at, lists_field, lists_fields, start_at }
 import ./record { Address, Field, Flaw, Leader, Record, Tag, parse_tag }
 import ./record { field_terminator, leader_size, record_terminator }
 
-const entry_size = 12  // Three bytes of tag, four digits of length and five of start.
+pub const entry_size = 12  // Three bytes of tag, four digits of length and five of start.
 pub const max_field_bytes = 9_999
 pub const max_record_bytes = 99_999
 

@@ -1,3 +1,4 @@
+import ./samples { FieldPlan, field, planned_record }
 import ./samples { note_of_size, novel, overwritten, packed, packed_novel, record_of }
 
 // The novel's entries are at 24, 36 and 48, and its data is at 61.
@@ -49,4 +50,57 @@ test "a repaired record can take 99,999 bytes with its terminator, and no more" 
   largest = iso2709.encode(record_of(List.filled(9, note_of_size(9_999)) + [note_of_size(9_862)]))
   expect largest.size == 99_999 and rebuild(largest[..99_998]).bytes == largest
   expect rebuild(largest[..99_997] + packed("x^")) fails :record_too_long(100_000)
+}
+
+test "entries whose starts rise take the pieces in order" {
+  expect rebuild(novel_with(36, "245001900003100000900022"))
+    == restored([:directory(["245", "100"])])
+  expect rebuild(novel_with(24, each("0010004", "0010000", "0010023", "001000200001")))
+    == restored([:directory(["001"])])
+  expect rebuild(novel_with(48, each("1000010", "100999999999", "100001900004")))
+    == restored([:directory(["100"])])
+}
+
+test "an entry has to give a whole piece, and only one, to stay" {
+  // Each of these entries ends at a terminator, and none overlaps another.
+  expect rebuild(novel_with(36, "245001500008")) == restored([:directory(["245"])])
+  expect rebuild(novel_with(36, "245002900003100000000032"))
+    == restored([:directory(["245", "100"])])
+}
+
+test "entries that each have a piece of their own stay, in any order" {
+  shuffled = novel_with(36, "100000900023245002000003")
+  repaired = rebuild(overwritten(shuffled, 0, "00000"))
+  expect repaired.bytes == shuffled and repaired.changes == [:length]
+  expect repaired.record.fields.map(each => each.tag) == ["001", "100", "245"]
+}
+
+test "wrong entries whose starts don't rise aren't guessed at" {
+  expect rebuild(novel_with(36, "100000900022245001900003")) fails :unknown_order
+  expect rebuild(novel_with(48, "100002000003")) fails :unknown_order
+  expect rebuild(novel_with(36, "245002000000100000900000")) fails :unknown_order
+}
+
+test "a repaired field can take 9,999 bytes, and no more" {
+  longest = iso2709.encode(record_of([note_of_size(9_999)]))
+  expect rebuild(overwritten(longest, 27, "5000")).bytes == longest
+  expect rebuild(longest[..longest.size - 2] + packed("x^~")) fails :field_too_long("500", 10_000)
+}
+
+test "a record that was counted in characters comes back" (plans: List<FieldPlan>) {
+  original = record_of(planned_record(plans).fields + [field("500", "  |aé")])
+  bytes = iso2709.encode(original)
+  var counted = copy bytes, start = 0, tags = List<Tag>()
+  for index, listed in original.fields {
+    length = listed.content.char_count() + 1
+    counted = overwritten(counted, 27 + 12 * index, length.zero_pad(4) + start.zero_pad(5))
+    start += length
+
+    // From the first field that goes beyond ASCII, every entry is wrong.
+    if not tags.is_empty() or not listed.content.is_ascii() { tags.push(listed.tag) }
+  }
+
+  counted = overwritten(counted, 0, (26 + 12 * original.fields.size + start).zero_pad(5))
+  expect rebuild(counted)
+    == Repaired { bytes, record: original, changes: [:length, :directory(tags)] }
 }
