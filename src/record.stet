@@ -7,7 +7,7 @@ pub const field_terminator: u8 = 0x1e
 pub const subfield_delimiter: u8 = 0x1f
 pub const leader_size = 24
 
-const escape: u8 = 0x1b  // In MARC-8, this switches to another character set.
+pub const escape: u8 = 0x1b  // In MARC-8, this switches to another character set.
 
 // What's wrong with a leader or a field. Each message follows the name of the part at fault.
 pub table Flaw  | message: Str {

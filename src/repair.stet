@@ -2,10 +2,10 @@
 // fields are found by their terminators, and their bytes stay where they are.
 import ./directory { Entry, overlapping }
 import ./iso2709 { entry_size }
-import ./record { Address, Record, Tag, field_terminator, leader_size, record_terminator }
+import ./record { Address, Record, Tag, escape, field_terminator, leader_size, record_terminator }
 
 // These are in the order that they're reported.
-pub type Change = length | layout | base_address | directory(List<Tag>) | terminator
+pub type Change = length | encoding | layout | base_address | directory(List<Tag>) | terminator
 
 pub data Repaired { bytes: List<u8>, record: Record, changes: List<Change> }
 
@@ -28,7 +28,7 @@ pub fn rebuild(damaged: [u8]) -> Repaired {
   data = body[base..]
   check_pieces(data, entries.size)
 
-  leader = mended_leader(body[..leader_size], length, base)
+  leader = mended_leader(body[..leader_size], length, base, data)
   old_listing = body[leader_size..base - 1]
   listing = if has_own_pieces(entries, data) { old_listing } else { list_in_order(entries, data) }
   bytes = concat([leader, listing, [field_terminator], data, [record_terminator]])
@@ -89,10 +89,17 @@ fn list_in_order(entries: [Entry], data: [u8]) -> List<u8> {
   listing
 }
 
-fn mended_leader(leader: [u8], length: Address, base: Address) -> List<u8> {
+fn mended_leader(leader: [u8], length: Address, base: Address, data: [u8]) -> List<u8> {
   require leader.size == leader_size
 
-  concat([length.zero_pad(5), leader[5..10], "22", base.zero_pad(5), leader[17..20], "4500"])
+  var kind = copy leader[5..10]
+  if is_plainly_utf8(data) { kind[4] = 'a' }
+  concat([length.zero_pad(5), kind, "22", base.zero_pad(5), leader[17..20], "4500"])
+}
+
+// ASCII could be either encoding, and an escape byte is a sign of MARC-8.
+fn is_plainly_utf8(data: [u8]) -> Bool {
+  not data.is_ascii() and data.utf8() is not none and not data.has(escape)
 }
 
 fn leader_changes(before: [u8], after: [u8]) -> List<Change> {
@@ -100,6 +107,7 @@ fn leader_changes(before: [u8], after: [u8]) -> List<Change> {
 
   var changes = List<Change>()
   if before[..5] != after[..5] { changes.push(:length) }
+  if before[9] != after[9] { changes.push(:encoding) }
   if before[10..12] != after[10..12] or before[20..] != after[20..] { changes.push(:layout) }
   if before[12..17] != after[12..17] { changes.push(:base_address) }
   changes

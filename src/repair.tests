@@ -104,3 +104,21 @@ test "a record that was counted in characters comes back" (plans: List<FieldPlan
   expect rebuild(counted)
     == Repaired { bytes, record: original, changes: [:length, :directory(tags)] }
 }
+
+test "a leader is made to say UTF-8 if its fields plainly are" {
+  expect rebuild(novel_with(9, each(" ", "A", "\u{0}"))) == restored([:encoding])
+  expect rebuild(novel_with(0, "00000nam    00000"))
+    == restored([:length, :encoding, :layout, :base_address])
+}
+
+test "a leader keeps its encoding over plain ASCII" {
+  bytes = packed("00041nam  2200037 i 4500001000300000^b1^~")
+  expect rebuild(bytes[..40]).bytes == bytes
+}
+
+test "a record that may be MARC-8 isn't taken for UTF-8" {
+  // The title's last letter becomes an escape, or MARC-8's acute accent.
+  var bytes = novel_with(9, " ")
+  bytes[82] = each(0x1b, 0xe2)
+  expect rebuild(bytes) fails :still_damaged(iso2709.Damaged { problems: [:field("245", :marc8)] })
+}
