@@ -5,6 +5,7 @@ import ./layout { fits, is_stored_in }
 import ./messages
 import ./notation
 import ./record { Record, is_control, record_terminator }
+import ./repair
 
 // A well-formed record that goes to text and back has the same leader, and the same fields in
 // order.
@@ -18,7 +19,8 @@ pub proof fn comes_back_from_text(record: Record, bytes: [u8]) {
   notation.parsing_undoes_formatting(record)
 }
 
-pub data Tally { converted: Size = 0, skipped: Size = 0 }
+// A repaired record is counted as converted too.
+pub data Tally { converted: Size = 0, repaired: Size = 0, skipped: Size = 0 }
 
 pub fn Tally.total(self) -> Int { @converted + @skipped }
 
@@ -32,15 +34,23 @@ fn Tally.keep(edit self, converted: [u8], write: fn([u8]) fails io.Error) {
   @converted += 1
 }
 
+fn Tally.skip(edit self, place: Str, reason: Str) {
+  @report(place, "skipped: {reason}")
+  @skipped += 1
+}
+
+// What ISO 2709 records are read for. They're found and numbered in the same way for both.
+pub type Goal = text | repair
+
 // Records are found by their terminators, since a damaged record's length can't be trusted.
-pub fn to_text(edit input: io.Reader, write: fn([u8]) fails io.Error) -> Tally {
+pub fn from_marc(edit input: io.Reader, goal: Goal, write: fn([u8]) fails io.Error) -> Tally {
   // It reads to the end, and unpacks each chunk that it reads, once.
   claim if succeeds { last io.Reader.read_until returned none }
   claim if succeeds {
     unpack_chunk.calls.size == io.Reader.read_until.calls.size - 1
   }
 
-  claim before unpack_chunk(_, bytes, _, _) {
+  claim before unpack_chunk(_, bytes, _, _, _) {
     last io.Reader.read_until returned some(chunk) and (bytes == chunk or bytes == chunk + [0x1d])
   }
 
@@ -54,22 +64,28 @@ pub fn to_text(edit input: io.Reader, write: fn([u8]) fails io.Error) -> Tally {
     offset = input.position()
     var bytes = input.read_until(record_terminator) else return tally
     if input.position() - offset > bytes.size { bytes.push(record_terminator) }
-    unpack_chunk(edit tally, bytes, offset, write)
+    unpack_chunk(edit tally, bytes, offset, goal, write)
   }
 }
 
 // A chunk runs up to a terminator, so it's one record unless some have lost theirs.
-fn unpack_chunk(edit tally: Tally, bytes: [u8], offset: Int, write: fn([u8]) fails io.Error) {
+fn unpack_chunk(
+  edit tally: Tally,
+  bytes: [u8],
+  offset: Int,
+  goal: Goal,
+  write: fn([u8]) fails io.Error,
+) {
   // Every byte after the padding goes to a record, and only to one.
-  claim before unpack_record(_, rest, start, _) {
+  claim before unpack_record(_, rest, start, _, _) {
     start == offset + bytes.size - rest.size
       and bytes.ends_with(rest)
-      and every unpack_record(_, _, earlier, _) returned size { earlier + size <= start }
+      and every unpack_record(_, _, earlier, _, _) returned size { earlier + size <= start }
   }
 
   claim if succeeds {
     every at in offset + iso2709.padding_size(bytes)..offset + bytes.size {
-      any unpack_record(_, _, start, _) returned size { start <= at < start + size }
+      any unpack_record(_, _, start, _, _) returned size { start <= at < start + size }
     }
   }
 
@@ -81,28 +97,42 @@ fn unpack_chunk(edit tally: Tally, bytes: [u8], offset: Int, write: fn([u8]) fai
 
   var at = iso2709.padding_size(bytes)
   while at < bytes.size {
-    at += unpack_record(edit tally, bytes[at..], offset + at, write)
+    at += unpack_record(edit tally, bytes[at..], offset + at, goal, write)
   }
 }
 
-// Converts or skips the first record in `bytes`, and returns how many of them it takes up.
+// Converts, repairs or skips the first record in `bytes`, and returns how many of them it takes up.
 fn unpack_record(
   edit tally: Tally,
   bytes: [u8],
   offset: Int,
+  goal: Goal,
   write: fn([u8]) fails io.Error,
 ) -> Size {
   claim if succeeds {
     result <= bytes.size
       and if iso2709.decode(bytes[..result]) returns decoded {
-        Tally.keep(converted: notation.format(decoded.record).bytes) returned _
+        (match goal {
+          :text => Tally.keep(converted: notation.format(decoded.record).bytes) returned _
+          :repair =>
+            Tally.keep(converted: bytes[..result]) returned _ and io.print_error never called
+        })
           and Tally.keep.calls.size == 1
           and tally.converted == old tally.converted + 1
+          and tally.repaired == old tally.repaired
+          and tally.skipped == old tally.skipped
+      } else if goal is :repair and repair.rebuild(bytes[..result]) returns repaired {
+        io.print_error called
+          and Tally.keep(converted: repaired.bytes) returned _
+          and Tally.keep.calls.size == 1
+          and tally.converted == old tally.converted + 1
+          and tally.repaired == old tally.repaired + 1
           and tally.skipped == old tally.skipped
       } else {
         io.print_error called
           and Tally.keep never called
           and tally.converted == old tally.converted
+          and tally.repaired == old tally.repaired
           and tally.skipped == old tally.skipped + 1
       }
   }
@@ -118,17 +148,47 @@ fn unpack_record(
 
   var size: Size = bytes.size
   decoded = decode_first(bytes, edit size) catch damaged {
-    tally.report("byte {offset}", "skipped: {messages.damage(damaged)}")
-    tally.skipped += 1
+    match goal {
+      :text => tally.skip("byte {offset}", messages.damage(damaged))
+      :repair => repair_record(edit tally, bytes[..size], offset, damaged, write)
+    }
+
     return size
   }
 
-  if decoded.unused_bytes > 0 {
-    tally.report("byte {offset}", "warning: {messages.unused(decoded.unused_bytes)}")
+  match goal {
+    :text => {
+      if decoded.unused_bytes > 0 {
+        tally.report("byte {offset}", "warning: {messages.unused(decoded.unused_bytes)}")
+      }
+
+      tally.keep(notation.format(decoded.record), write)
+    }
+    :repair => tally.keep(bytes[..size], write)
   }
 
-  tally.keep(notation.format(decoded.record), write)
   size
+}
+
+// `damaged` is what the reader found wrong with `bytes`.
+fn repair_record(
+  edit tally: Tally,
+  bytes: [u8],
+  offset: Int,
+  damaged: iso2709.Damaged,
+  write: fn([u8]) fails io.Error,
+) {
+  repaired = repair.rebuild(bytes) catch obstacle {
+    tally.skip(
+      "byte {offset}",
+      "{messages.damage(damaged)}; not repaired: {messages.obstacle(obstacle)}",
+    )
+    return
+  }
+
+  tally.report("byte {offset}", messages.repaired(repaired))
+  tally.keep(repaired.bytes, write)
+  tally.repaired += 1
 }
 
 // A record that has lost its terminator runs into the next one, which may be fine. If so, this
@@ -258,8 +318,7 @@ fn pack_record(
 
   bytes = iso2709.encode(parsed) catch excess {
     line = if excess is :field(index, _) { first_line + 1 + index } else { first_line }
-    tally.report("line {line}", "skipped: {messages.too_long(parsed, excess)}")
-    tally.skipped += 1
+    tally.skip("line {line}", messages.too_long(parsed, excess))
     return
   }
 

@@ -4,12 +4,13 @@ import cli
 import io
 import ./convert { Tally }
 
-// Converts MARC 21 records between ISO 2709 files and editable text.
+// Converts MARC 21 records between ISO 2709 files and editable text, and repairs damaged ones.
 data Options { command: Command }
 
 type Command =
   | to_text(Files)  // convert ISO 2709 records to text
   | to_marc(Files)  // convert text to ISO 2709 records
+  | repair(Files)   // copy ISO 2709 records, and repair those whose fields are all there
 
 data Files {
   input: cli.FileOrDash?,   // the file to read, if not standard input
@@ -71,11 +72,11 @@ fn open_input(source: Path?, target: Path?) -> io.Reader {
 
 fn run(command: Command) -> Tally {
   claim if succeeds {
-    convert.to_text returned result or convert.to_marc returned result
+    convert.from_marc returned result or convert.to_marc returned result
   }
 
   files = match command {
-    :to_text(named) | :to_marc(named) => named
+    :to_text(named) | :to_marc(named) | :repair(named) => named
   }
 
   target = files.output?.path()
@@ -85,8 +86,9 @@ fn run(command: Command) -> Tally {
     claim if succeeds { convert.Tally.keep.calls.size > 0 }
 
     tally = match command {
-      :to_text(_) => convert.to_text(edit input, write)
+      :to_text(_) => convert.from_marc(edit input, :text, write)
       :to_marc(_) => convert.to_marc(edit input, write)
+      :repair(_) => convert.from_marc(edit input, :repair, write)
     }
 
     // Either a step before this one has failed, or the input is probably the wrong file.
@@ -114,6 +116,10 @@ fn main() -> u8 {
         io.report(not_converted, "marc: no record converted, so nothing was written")
       io.Error(reason) => io.report(could_not_run, "marc: {reason}")
     }
+  }
+
+  if tally.repaired > 0 {
+    io.print_error("marc: repaired {tally.repaired} of {tally.total()} records")
   }
 
   if tally.skipped == 0 { return 0 }

@@ -3,6 +3,7 @@ import ./directory { Entry }
 import ./iso2709
 import ./notation
 import ./record { Record, Tag }
+import ./repair
 
 pub fn damage(damaged: iso2709.Damaged) -> Text { damaged.problems.map(describe_damage).join("; ") }
 
@@ -55,10 +56,44 @@ pub fn mistake(problem: notation.Problem) -> Text {
 pub fn too_long(record: Record, excess: iso2709.TooLong) -> Text {
   proved require if excess is :field(index, _) { index < record.fields.size }
 
-  (part, size, limit) = match excess {
-    :field(index, size) => ("field {record.fields[index].tag}", size, iso2709.max_field_bytes)
-    :record(size) => ("the record", size, iso2709.max_record_bytes)
+  match excess {
+    :field(index, size) =>
+      over_limit("field {record.fields[index].tag}", size, iso2709.max_field_bytes)
+    :record(size) => over_limit("the record", size, iso2709.max_record_bytes)
   }
+}
 
+fn over_limit(part: Str, size: Int, limit: Int) -> Text {
   "{part} would take {size.with_commas()} bytes, and the format allows {limit.with_commas()}"
+}
+
+pub fn repaired(outcome: repair.Repaired) -> Text {
+  id = outcome.record.fields.first_where(field => field.tag == "001")
+  named = id.map(field => " (id {notation.format_value(field)})") else ""
+  "repaired{named}: {outcome.changes.map(describe_change).join(", ")}"
+}
+
+fn describe_change(change: repair.Change) -> Text {
+  match change {
+    :length => "length"
+    :encoding => "encoding"
+    :layout => "layout"
+    :base_address => "base address"
+    :directory(tags) => "directory ({tags.join(", ")})"
+    :terminator => "terminator"
+  }
+}
+
+pub fn obstacle(reason: repair.Obstacle) -> Text {
+  match reason {
+    :no_directory => "it has no directory of one or more entries, each a tag and nine digits"
+    :left_over(size) =>
+      "it ends with {size.with_noun("byte", "bytes")} after its last field terminator"
+    :field_count(entries, pieces) =>
+      "its directory lists {entries.with_noun("field", "fields")}, but it has {pieces}"
+    :unknown_order => "its entries don't each give one field, and their starts don't rise"
+    :field_too_long(tag, size) => over_limit("field {tag}", size, iso2709.max_field_bytes)
+    :record_too_long(size) => over_limit("the record", size, iso2709.max_record_bytes)
+    :still_damaged(damaged) => damage(damaged)
+  }
 }

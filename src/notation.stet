@@ -45,6 +45,14 @@ pub fn format(record: Record) -> Text {
   out
 }
 
+// Returns a field's value as `format` writes it after the tag.
+pub fn format_value(field: Field) -> Text {
+  var out = ""
+  add_content(edit out, field)
+  escape_leader_ending(edit out, 0)
+  out
+}
+
 // A control field is all coded data. In a data field, that's just the indicators.
 fn add_content(edit out: Text, field: Field) {
   claim out.bytes == (old out).bytes + content_text(field.content)

@@ -30,7 +30,12 @@ pub fn rebuild(damaged: [u8]) -> Repaired {
 
   leader = mended_leader(body[..leader_size], length, base, data)
   old_listing = body[leader_size..base - 1]
-  listing = if has_own_pieces(entries, data) { old_listing } else { list_in_order(entries, data) }
+  listing = if has_own_pieces(entries, data) {
+    copy old_listing
+  } else {
+    list_in_order(entries, data)
+  }
+
   bytes = concat([leader, listing, [field_terminator], data, [record_terminator]])
   decoded = iso2709.decode(bytes) catch damage { fail Obstacle.still_damaged(damage) }
 
