@@ -833,3 +833,105 @@ test "repair keeps bytes that no field covers, and doesn't invent indicators" wi
     "skipped 1 of 3 records",
   ])
 }
+
+test "a repair's report has the first 001 as to-text writes it" with scenarios {
+  (id, shown) = each(
+    (" 89 #1$\n\\é", `#89#{hash}1{dollar}{U+000A}\é`),
+    ("", ""),
+    ("x".repeat(9_998), "x".repeat(9_998)),
+  )
+  bytes = iso2709.encode(record_of([field("003", "DLC"), field("001", id), field("001", "b2")]))
+  with_tool(() => {
+    expect run_command("repair", input: bytes[..bytes.size - 1]).stderr
+      == "marc: record 1, byte 0: repaired (id {shown}): terminator\nmarc: repaired 1 of 1 records\n"
+  })
+}
+
+test "a repair's report has every change, in order" with scenarios {
+  expect_repair(
+    "00000nam    00000 i 45e0500000100000500000100001^  |aé^  |ab^",
+    0,
+    "00063nam a2200049 i 4500500000700000500000600007^  |aé^  |ab^~",
+    [
+      "record 1, byte 0: repaired: length, encoding, layout, base address, directory (500, 500), terminator",
+      "repaired 1 of 1 records",
+    ],
+  )
+}
+
+test "repair has the same rules as to-text on files and empty input" with scenarios {
+  with_tool(() => {
+    expect run_command("repair -o out", input: each("", "\r\n\u{0}")) == no_records
+    expect run_command("repair -o out", input: novel_text).exit_code == 1
+    expect read_file("out") == "old"
+    expect run_command("repair in.mrc -o ./in.mrc")
+      == CommandResult { exit_code: 2, stderr: "marc: the output would replace the input\n" }
+    expect run_command("repair missing").exit_code == 2
+    expect run_command("repair in.mrc -o out") == CommandResult {}
+    expect read_file_bytes("out") == packed_novel()
+  })
+}
+
+test "whatever fails, a repaired file is the old one or the new one" with scenarios {
+  with_tool(() => {
+    write_file("in.mrc", packed_novel()[..93] + packed_novel())
+    check_all_or_nothing("repair in.mrc -o out")
+  })
+}
+
+// Returns "record 2, byte 94" for each record that has a report.
+fn places_in(stderr: Str) -> List<Text> {
+  stderr.lines().filter_map(line => if line.starts_with("marc: record ") {
+    some(copy line[6..].cut(':').0)
+  } else {
+    none
+  })
+}
+
+test "repair restores each record whose fields are whole, and reports all that to-text does" (
+  stored: Stored,
+) with scenarios {
+  var input = List<u8>(), output = List<u8>()
+  for index, (plans, damage, is_padded) in stored {
+    record = numbered_record(plans, index + 1)
+    bytes = if damage is some(kind) { damaged(record, kind) } else { iso2709.encode(record) }
+    if is_padded { input.extend("\r\n") }
+    input.extend(bytes)
+
+    // A record that's cut short may have no directory to find, and would be the end of this one.
+    has_lost_terminator = bytes + [0x1d] == iso2709.encode(record)
+    is_followed_by_cut = stored.get(index + 1) is some((_, some(:cut(_)), _))
+    if has_lost_terminator and is_followed_by_cut { input.push(0x1d) }
+
+    if has_lost_terminator or damage is none | some(:wrong_length | :overrun) {
+      output.extend(iso2709.encode(record))
+    }
+  }
+
+  with_tool(() => {
+    result = run_command("repair -o out", input: input)
+    expect places_in(result.stderr) == places_in(run_command("to-text", input: input).stderr)
+    expect (result.exit_code == 0)
+      == (not output.is_empty() and not result.stderr.contains("skipped"))
+    expect read_file_bytes("out") == if output.is_empty() { copy "old".bytes } else { output }
+    if output.is_empty() { return }
+
+    expect run_command("to-text out").exit_code == 0
+    expect run_command("repair out -o again") == CommandResult {}
+    expect read_file_bytes("again") == output
+  })
+}
+
+test "a record that runs into one with a damaged leader is skipped with it" with scenarios {
+  expect_repair(emma.replace("~", "") + walden.replace("i 4500", "i 45e0") + emma, 1, emma, [
+    "record 1, byte 0: skipped: the leader gives its length as 62 bytes, but it has 125; not repaired: its directory lists 2 fields, but it has 5",
+    "skipped 1 of 2 records",
+  ])
+}
+
+test "a blank length is taken for padding, so its record isn't repaired" with scenarios {
+  expect_repair(emma.replace("00062", "     ") + emma, 1, emma, [
+    "record 1, byte 5: skipped: it doesn't begin with a leader; not repaired: it has no directory of one or more entries, each a tag and nine digits",
+    "skipped 1 of 2 records",
+  ])
+}

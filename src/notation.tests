@@ -126,3 +126,13 @@ test "a LEADER line with one slip after the word still begins a record" {
   at = each(6..line.size)
   expect begins_record(line[..at] + each("", "x", "  ") + line[at + each(0, 1)..])
 }
+
+test "a value is written alone as it is on its line" (plans: List<FieldPlan>) {
+  record = record_of(
+    planned_record(plans).fields + [field("001", "LEADER 4500"), field("500", "  |aLEADER 4500")]
+  )
+  text = format(record)
+  for index, listed in record.fields {
+    expect (text.lines()[index + 1].cut(' ').1 else "") == format_value(listed)
+  }
+}
