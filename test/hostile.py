@@ -1,11 +1,14 @@
 #!/usr/bin/env python3
-"""Runs the built program, $PROGRAM, on damaged files that are made to be slow."""
+"""Runs the built program, $PROGRAM, on damaged files that are made to be slow. The command that
+reads them is to-text, unless another is given as an argument."""
 import os
 import random
 import re
 import resource
 import subprocess
+import sys
 
+READER = sys.argv[1] if len(sys.argv) > 1 else "to-text"
 FEW_SECONDS = 5
 LARGEST_RECORD = 99_999
 rng = random.Random(2709)
@@ -27,8 +30,9 @@ def run(command, given):
 nested = b"".join(b"000000000022%05d0004500" % (24 * (4000 - i) + 1) for i in range(4000)) + b"\x1e\x1d"
 problems = ["the leader's base address isn't the end of a directory"] * 3999
 problems.append("the leader gives its length as 0 bytes, but it has 26")
-assert run("to-text", nested) == [
-    f"marc: record {i + 1}, byte {24 * i}: skipped: {problem}" for i, problem in enumerate(problems)]
+reason = "; not repaired: it has no directory of one or more entries, each a tag and nine digits" if READER == "repair" else ""
+assert run(READER, nested) == [
+    f"marc: record {i + 1}, byte {24 * i}: skipped: {problem}{reason}" for i, problem in enumerate(problems)]
 
 # Ways to fill a directory. The entries are in order, out of order, empty, the same, or scattered.
 ENTRIES = [
@@ -41,7 +45,7 @@ ENTRIES = [
 
 
 def expect_records_at(offsets, file):
-    reported = [int(re.search(r"byte (\d+)", line)[1]) for line in run("to-text", file)]
+    reported = [int(re.search(r"byte (\d+)", line)[1]) for line in run(READER, file)]
     assert reported == offsets, (reported[:9], offsets[:9])
 
 
@@ -81,10 +85,17 @@ for size in [LARGEST_RECORD, 20 * LARGEST_RECORD]:
         records = b"00026nam a2200025 i 4500\x1e" * (size // 50)
         expect_records_at(list(range(0, len(records), 25)), records + padding * (size // 2 // len(padding)))
 
+# A piece for each entry, so that repair has to match them. None is a field, and the first may be long.
+for first in [b"", b"x" * 9_998]:
+    count = (LARGEST_RECORD - 26 - len(first)) // 13
+    for entry in ENTRIES + [lambda i: (1, count - 1 - i)]:
+        directory = b"".join(b"500%04d%05d" % entry(i) for i in range(count))
+        expect_records_at([0], b"00000nam a2200000 i 45e0" + directory + b"\x1e" + first + b"\x1e" * count + b"\x1d")
+
 # For both commands, long runs of whatever means something to either.
 PIECES = ["\x1d", "\x1e", "4500", "\n", "\n\nx", "\nLEADER 00000", "LEADER ", "\n001 x", "\ufeff", " ", " $a", "$", "#", "{", "{U+30}", "0", "é"]
 for pieces in [[piece] for piece in PIECES] + [rng.choices(PIECES, k=3) for _ in range(20)]:
     unit = "".join(pieces).encode()
     file = b"LEADER 00000nam#a2200000#i#4500\n!\n500 ## $a " + unit * (99_900 // len(unit)) + b"\n!"
-    run("to-text", file)
+    run(READER, file)
     run("to-marc", file)

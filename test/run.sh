@@ -45,7 +45,7 @@ cmp before.mrc in.mrc
 { echo junk; cat in.mrc; } > given
 cp given given.before
 ln -s given given.link
-for command in to-text to-marc; do
+for command in to-text to-marc repair; do
   for source in 'given' '< given' 'given -o result' '-o result < given.link'; do
     for errors in '2>> given' '2<> given' '2>> given.link' '>> given 2>&1' '1<> given 2>&1'; do
       expect_exit 2 sh -c "\"\$PROGRAM\" $command $source $errors"
