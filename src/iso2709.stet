@@ -285,7 +285,7 @@ pub fn read_directory(bytes: [u8], base: Address) -> List<Entry> {
   entries
 }
 
-spec fn is_entry(listing: [u8], i: Int, entry: Entry) -> Bool {
+pub spec fn is_entry(listing: [u8], i: Int, entry: Entry) -> Bool {
   entry_at(listing, i)[..3] == entry.tag.bytes
     and length_at(listing, i) == entry.length
     and start_at(listing, i) == entry.start
@@ -371,7 +371,7 @@ pub fn unpadded_size(bytes: [u8]) -> Size {
 }
 
 // True if this byte is filler, or part of a byte-order mark.
-spec fn is_padding(bytes: [u8], at: Int) -> Bool {
+pub spec fn is_padding(bytes: [u8], at: Int) -> Bool {
   bytes.get(at) is some('\r' | '\n' | ' ' | 0 | 0x1a)
     or is_mark_at(bytes, at)
     or is_mark_at(bytes, at - 1)

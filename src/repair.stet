@@ -1,7 +1,8 @@
 // Puts right the bookkeeping of a damaged ISO 2709 record whose fields are all still there. The
 // fields are found by their terminators, and their bytes stay where they are.
 import ./directory { Entry, overlapping }
-import ./iso2709 { entry_size }
+import ./iso2709 { entry_size, is_entry, is_padding }
+import ./layout { entry_at, is_stored_in, length_at, start_at }
 import ./record { Address, Record, Tag, escape, field_terminator, leader_size, record_terminator }
 
 // These are in the order that they're reported.
@@ -19,8 +20,52 @@ pub type Obstacle =
   | record_too_long(size: Int)
   | still_damaged(iso2709.Damaged)
 
+// True if only numbers, leader/09 and the ending differ, in a record that has `count` entries.
+spec fn differs_only_in_bookkeeping(before: [u8], after: [u8], count: Int) -> Bool {
+  base = 25 + 12 * count
+  end = after.size - 1
+  25 <= base <= end <= before.size
+    and after[5..9] == before[5..9]
+    and (after[9] == before[9] or after[9] == 'a')
+    and after[17..20] == before[17..20]
+    and (every i in 0..count {
+      entry_at(after[24..base - 1], i)[..3] == entry_at(before[24..base - 1], i)[..3]
+    })
+    and after[base - 1..end] == before[base - 1..end]
+    and (before[end..] == [0x1d] or every at in end..before.size { is_padding(before, at) })
+}
+
+// True if there are as many pieces as entries, with nothing left over, and each entry begins at
+// one. So if the record is well-formed, each piece is exactly one field.
+spec fn lists_every_piece(listing: [u8], data: [u8], count: Int) -> Bool {
+  data.count(byte => byte == 0x1e) == count and data.last() == some(0x1e) and every i in 0..count {
+    start_at(listing, i) == 0 or data.get(start_at(listing, i) - 1) == some(0x1e)
+  }
+}
+
+spec fn starts_rise(listing: [u8], count: Int) -> Bool {
+  every i in 1..count { start_at(listing, i - 1) < start_at(listing, i) }
+}
+
 // `damaged` is one record, up to its terminator if it has one.
 pub fn rebuild(damaged: [u8]) -> Repaired {
+  claim never panics
+  claim if succeeds { is_stored_in(result.record, result.bytes) }
+
+  // No byte of a field is changed, dropped, invented or moved, and nor is a tag.
+  claim if succeeds {
+    differs_only_in_bookkeeping(damaged, result.bytes, result.record.fields.size)
+  }
+
+  // No field is lost, split or joined to another, and no two tags change places.
+  claim if succeeds {
+    count = result.record.fields.size
+    before = damaged[24..24 + 12 * count]
+    after = result.bytes[24..24 + 12 * count]
+    lists_every_piece(after, result.bytes[25 + 12 * count..result.bytes.size - 1], count)
+      and (after == before or (starts_rise(before, count) and starts_rise(after, count)))
+  }
+
   is_terminated = damaged.last() == some(record_terminator)
   body = damaged[..if is_terminated { damaged.size - 1 } else { iso2709.unpadded_size(damaged) }]
   length = Address.of(body.size + 1) else fail Obstacle.record_too_long(body.size + 1)
@@ -49,6 +94,13 @@ pub fn rebuild(damaged: [u8]) -> Repaired {
 // Returns the entries and the true base address, without looking at the leader.
 fn find_directory(body: [u8]) -> (List<Entry>, Address)? {
   require body.size < iso2709.max_record_bytes
+  claim if result is some((entries, base)) {
+    entries.size > 0
+      and base == 25 + 12 * entries.size
+      and base <= body.size
+      and body[base - 1] == 0x1e
+      and every i in 0..entries.size { is_entry(body[24..base - 1], i, entries[i]) }
+  }
 
   if body.size < leader_size { return none }
   base = Address(leader_size + (try body[leader_size..].find(field_terminator)) + 1)
@@ -58,6 +110,9 @@ fn find_directory(body: [u8]) -> (List<Entry>, Address)? {
 
 // A piece runs up to and including a field terminator. Fails unless there's one for each entry.
 fn check_pieces(data: [u8], entry_count: Size) {
+  claim succeeds
+    == (data.count(byte => byte == 0x1e) == entry_count and data.last() is none | some(0x1e))
+
   left_over = data.size - ((data.find_last(field_terminator) else -1) + 1)
   if left_over > 0 { fail Obstacle.left_over(left_over) }
   pieces = data.count(byte => byte == field_terminator)
@@ -77,6 +132,18 @@ fn is_piece(data: [u8], entry: Entry) -> Bool {
 
 // Returns a directory in which the entries take the pieces in order.
 fn list_in_order(entries: [Entry], data: [u8]) -> List<u8> {
+  proved require data.count(byte => byte == 0x1e) == entries.size, data.size <= 99_999
+  claim never panics
+  claim if succeeds {
+    result.size == 12 * entries.size
+      and starts_rise(result, entries.size)
+      and (every i in 1..entries.size { entries[i - 1].start < entries[i].start })
+      and every i in 0..entries.size {
+        entry_at(result, i)[..3] == entries[i].tag.bytes
+          and (start_at(result, i) == 0 or data.get(start_at(result, i) - 1) == some(0x1e))
+      }
+  }
+
   // Wrong numbers can still show that the data is in another order, and then a tag could end up on
   // another field's text.
   for index in 1..entries.size {
@@ -84,18 +151,46 @@ fn list_in_order(entries: [Entry], data: [u8]) -> List<u8> {
   }
 
   var listing = List<u8>(), start = 0
-  for entry in entries {
+  for index, entry in entries {
+    invariant listing.size == 12 * index and 0 <= start <= data.size
+    invariant start == 0 or data[start - 1] == 0x1e
+    invariant data[start..].count(byte => byte == 0x1e) == entries.size - index
+    invariant starts_rise(listing, index) and (index == 0 or start_at(listing, index - 1) < start)
+    invariant every i in 0..index {
+      entry_at(listing, i)[..3] == entries[i].tag.bytes
+        and (start_at(listing, i) == 0 or data.get(start_at(listing, i) - 1) == some(0x1e))
+    }
+
     length = (data[start..].find(field_terminator) else panic("the pieces were counted")) + 1
     if length > iso2709.max_field_bytes { fail Obstacle.field_too_long(entry.tag, length) }
-    listing.extend("{entry.tag}{length.zero_pad(4)}{start.zero_pad(5)}")
+    add_entry(edit listing, Entry { tag: entry.tag, length, start })
     start += length
   }
 
   listing
 }
 
+fn add_entry(edit listing: List<u8>, entry: Entry) {
+  proved require listing.size % 12 == 0
+  spec index = (old listing).size / 12
+  claim listing.size == old listing.size + 12 and is_entry(listing, index, entry)
+  claim every i in 0..index { entry_at(listing, i) == entry_at(old listing, i) }
+
+  proof number_reads_back(entry.length, 4)
+  proof number_reads_back(entry.start, 5)
+  listing.extend(entry.tag)
+  listing.extend(entry.length.zero_pad(4))
+  listing.extend(entry.start.zero_pad(5))
+}
+
 fn mended_leader(leader: [u8], length: Address, base: Address, data: [u8]) -> List<u8> {
   require leader.size == leader_size
+  claim result.size == 24 and result[5..9] == leader[5..9] and result[17..20] == leader[17..20]
+  claim result[9] == leader[9] or result[9] == 'a'
+  claim result[12..17].parse_digits(10) == some(base)
+
+  proof number_reads_back(length, 5)
+  proof number_reads_back(base, 5)
 
   var kind = copy leader[5..10]
   if is_plainly_utf8(data) { kind[4] = 'a' }
