@@ -59,6 +59,8 @@ pub fn from_marc(edit input: io.Reader, goal: Goal, write: fn([u8]) fails io.Err
       and result.converted + result.skipped == unpack_record.calls.size
   }
 
+  claim before unpack_record(_, _, _, passed, _) { passed == goal }
+
   var tally = Tally {}
   loop {
     offset = input.position()

@@ -75,6 +75,9 @@ fn run(command: Command) -> Tally {
     convert.from_marc returned result or convert.to_marc returned result
   }
 
+  // Only the repair command repairs.
+  claim before convert.from_marc(_, goal, _) { (goal is :repair) == (command is :repair(_)) }
+
   files = match command {
     :to_text(named) | :to_marc(named) | :repair(named) => named
   }

@@ -66,6 +66,20 @@ pub fn rebuild(damaged: [u8]) -> Repaired {
       and (after == before or (starts_rise(before, count) and starts_rise(after, count)))
   }
 
+  // A part is said to have changed if it has, and only then.
+  claim if succeeds {
+    mended = result.bytes
+    end = 24 + 12 * result.record.fields.size
+    result.changes.has(:length) == (mended[..5] != damaged[..5])
+      and result.changes.has(:encoding) == (mended[9] != damaged[9])
+      and result.changes.has(:layout)
+        == (damaged[10..12] != "22".bytes or damaged[20..24] != "4500".bytes)
+      and result.changes.has(:base_address) == (mended[12..17] != damaged[12..17])
+      and result.changes.any(change => change is :directory(_))
+        == (mended[24..end] != damaged[24..end])
+      and result.changes.has(:terminator) == (damaged.last() != some(0x1d))
+  }
+
   is_terminated = damaged.last() == some(record_terminator)
   body = damaged[..if is_terminated { damaged.size - 1 } else { iso2709.unpadded_size(damaged) }]
   length = Address.of(body.size + 1) else fail Obstacle.record_too_long(body.size + 1)
@@ -215,9 +229,12 @@ fn leader_changes(before: [u8], after: [u8]) -> List<Change> {
 
 fn changed_tags(entries: [Entry], before: [u8], after: [u8]) -> List<Tag> {
   require before.size == entry_size * entries.size, after.size == before.size
+  claim result.is_empty() == (before == after)
 
   var tags = List<Tag>()
   for index, entry in entries {
+    invariant tags.is_empty() == (before[..12 * index] == after[..12 * index])
+
     at = entry_size * index
     if before[at..at + entry_size] != after[at..at + entry_size] { tags.push(entry.tag) }
   }
