@@ -1,7 +1,13 @@
 # Notes
 
 ## Open questions about the spec
-None.
+1. Should `repair` refuse a record in which every entry ends at its own field terminator, but one
+   begins after some bytes that no field covers? Such an entry looks just like a wrong start, so
+   today those bytes become part of the field, and the report names its tag.
+2. Should `repair` look harder than `to-text` for the start of the next record? If one is cut short,
+   and the next has a damaged leader, such as `45e0`, they count as one. Nearly always that's
+   skipped. But if the pieces happen to suit the first one's entries, today it's repaired as one
+   record, and the report names the tags.
 
 ## Rules that must always hold
 1. A well-formed record comes back from text with every field intact and in order.
@@ -60,8 +66,6 @@ None.
 - Under a leader that says MARC-8, plain ASCII converts with the leader unchanged. An escape byte
   isn't plain ASCII, so it's refused in both directions.
 - A report counts records and lines from 1, and bytes from 0.
-- `repair` finds and numbers records as `to-text` does. So a length that's blank, or begins with a
-  space, is taken for padding, and its record can't be repaired.
 - To be repaired, a record needs one or more entries, each a tag and nine digits, from byte 24 to
   the next field terminator. The rest has to be one terminated piece for each entry, and no more.
   Padding is only dropped from its end if it has no record terminator.

@@ -1,8 +1,8 @@
 # marc
 
-Converts MARC 21 records between ISO 2709 files and text that a cataloger can edit. Build it with
-`stet release -o out/marc`. Each command reads a file or standard input, and writes to the file
-after `-o` or to standard output.
+Converts MARC 21 records between ISO 2709 files and text that a cataloger can edit, and repairs
+damaged ones. Build it with `stet release -o out/marc`. Each command reads a file or standard input,
+and writes to the file after `-o` or to standard output.
 
 ```sh
 cat > books.txt <<'END'
@@ -29,6 +29,53 @@ nothing is written, and the file after `-o` is left as it was, or isn't created.
 that an earlier step in a pipe stopped halfway, or skipped a record. So
 `marc to-text a.mrc | sed … | marc to-marc -o a.mrc` replaces a.mrc with whatever records reach the
 last step, and can exit with 0.
+
+## Repairing a file
+
+`marc repair` reads and writes ISO 2709. It copies each record that `to-text` accepts, byte for byte,
+and drops the padding around records. If a damaged record's fields are all still there, it puts the
+bookkeeping right. The other commands never repair anything.
+
+This record's lengths were counted in characters, and its leader ends in `45e0`:
+
+```console
+$ printf '00072nam a2200049 i 45e0001000300000245001900003\036b2\03610\037aThérèse Raquin\036\035' > vendor.mrc
+$ out/marc to-text vendor.mrc
+marc: record 1, byte 0: skipped: the leader doesn't have MARC 21's 22 at positions 10-11 and 4500 at 20-23
+marc: no record converted, so nothing was written
+$ out/marc repair vendor.mrc -o fixed.mrc
+marc: record 1, byte 0: repaired (id b2): length, layout, directory (245)
+marc: repaired 1 of 1 records
+$ out/marc to-text fixed.mrc
+LEADER 00000nam#a2200000#i#4500
+001 b2
+245 10 $a Thérèse Raquin
+```
+
+Each repaired record gets one line, with its first 001, if it has one, and what changed:
+
+| Change | What was put right |
+|-|-|
+| `length` | Leader/00-04. |
+| `encoding` | Leader/09 became `a`, since the fields go beyond ASCII and are valid UTF-8 with no escape byte. |
+| `layout` | Leader/10-11 became `22`, or 20-23 became `4500`. |
+| `base address` | Leader/12-16. |
+| `directory` | The start or length of each entry whose tag is listed. |
+| `terminator` | The record terminator was added. |
+
+A repaired record counts as converted. One that can't be repaired is skipped, with `to-text`'s
+report, then `; not repaired: ` and the reason.
+
+**Look over each repaired record,** above all if its directory changed. Repair finds fields by their
+terminators, so it can't know:
+
+- That text was lost from inside a field. The field is kept as it is now.
+- That rising starts are in the wrong order. Each tag then gets another field's text.
+- That some bytes before a field belonged to none. They become part of it.
+- That a record which was cut short has run into one with a damaged leader. The two count as one,
+  which is skipped unless its fields happen to suit the first one's directory.
+
+A leader that begins with spaces can't be repaired, since they're taken for padding.
 
 ## The notation
 
@@ -57,7 +104,8 @@ Take care with LEADER lines, since nothing else begins a record:
 
 ## What's left out
 
-- MARC-8. A record whose leader/09 isn't `a` converts only if it's all plain ASCII.
+- MARC-8. A record whose leader/09 isn't `a` converts only if it's all plain ASCII. `repair` can
+  mark one that's really UTF-8, but never translates.
 - Cataloging rules: which tags, indicators and codes exist or may repeat, the lengths of fixed
   fields, and punctuation. Text is never normalized or sorted.
 - MARCXML, and ISO 2709 layouts other than MARC 21's, which has `22` and `4500` in its leader.
@@ -83,12 +131,23 @@ for every record:
   other kind of line ending inside it. If a record goes on after a blank line, each line where it
   does is named as a mistake.
 
+These are proved for every record that's repaired:
+
+- From the end of its directory to the end of its last field, every byte stays where it was. So do
+  its tags, and leader/05-08 and 17-19. Only padding is dropped from its end.
+- Each piece that ends with a field terminator is exactly one field. Either the directory is
+  unchanged, or its starts rose before and still do.
+- It's well-formed, so the reader accepts it. That's checked on every call, by running the reader.
+- Each of the six changes is listed if that part changed, and only then.
+
 These are proved for a whole run, unless reading or writing a file fails:
 
-- Both commands read to the end. Each byte that's read goes to exactly one record, apart from
+- Every command reads to the end. Each byte that's read goes to exactly one record, apart from
   padding, and so does each line that isn't blank.
 - Each of those records is either converted, or reported on standard error and counted as skipped.
   The exit code is never 0 if one was skipped, or if none converted.
+- `repair` passes on a well-formed record as it is, with no message, and has a report for any other.
+  `to-text` never repairs one.
 - In ISO 2709, a record that's refused never takes in a good one that follows it. In text, a record
   runs to the next LEADER line.
 - The only way that a file is changed by name is one save, after the check that it isn't the input.
@@ -104,6 +163,10 @@ The proofs stop at the standard library's reader, its sort and its save. These a
 - Text that has been edited: what an editor adds is ignored, a mistake is refused, and what's typed
   on one line changes no other field. A LEADER line that's joined to the line above is refused, and
   a line that wraps at the word LEADER doesn't cut its record short.
+- Which damaged records can be repaired, when entries stay, when leader/09 changes, the order of
+  the changes, and the tags and id in a report. All but the id are compared with an independent
+  model, on 30,000 drawn records and the largest ones.
+- That `to-text` accepts a whole repaired file, and that repairing it again changes nothing.
 - The warnings, and the wording of the reports, with their tags, record numbers, lines and offsets.
   Generated files and texts have several bad records among good ones.
 - That a damaged file of up to 99,999 bytes takes a few seconds at most. The slowest that's known

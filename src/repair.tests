@@ -122,3 +122,26 @@ test "a record that may be MARC-8 isn't taken for UTF-8" {
   bytes[82] = each(0x1b, 0xe2)
   expect rebuild(bytes) fails :still_damaged(iso2709.Damaged { problems: [:field("245", :marc8)] })
 }
+
+// README.md gives each of these limits.
+test "repair goes by the pieces, and can't know what they should have been" {
+  (damaged, fields): (Str, List<Text>) = each(
+    // Text was lost from the title.
+    ("00062nam a2200049 i 4500001000300000245000900003^b1^10|aEm^~", ["b1", "10|aEm"]),
+
+    // The starts rise, but the data is in the other order.
+    ("00057nam a2200049 i 4500001000300000003000400003^DLC^b1^~", ["DLC", "b1"]),
+
+    // Two bytes belonged to no field.
+    ("00043nam a2200037 i 45e0001000300002^xxb1^~", ["xxb1"]),
+
+    // One record was cut short, and the next has a damaged leader and just enough fields.
+    (
+      "00057nam a2200049 i 4500001000300000003000400003^b00041nam a2200037 i 45e0001000300000^b2^~",
+      ["b00041nam a2200037 i 45e0001000300000", "b2"],
+    ),
+  )
+  repaired = rebuild(packed(damaged))
+  expect repaired.record.fields.map(kept => kept.content.replace("\u{1f}", "|")) == fields
+  expect repaired.changes.any(change => change is :directory(_))
+}
