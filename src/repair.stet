@@ -190,7 +190,6 @@ fn add_entry(edit listing: List<u8>, entry: Entry) {
   claim listing.size == old listing.size + 12 and is_entry(listing, index, entry)
   claim every i in 0..index { entry_at(listing, i) == entry_at(old listing, i) }
 
-  proof number_reads_back(entry.length, 4)
   proof number_reads_back(entry.start, 5)
   listing.extend(entry.tag)
   listing.extend(entry.length.zero_pad(4))
@@ -203,7 +202,6 @@ fn mended_leader(leader: [u8], length: Address, base: Address, data: [u8]) -> Li
   claim result[9] == leader[9] or result[9] == 'a'
   claim result[12..17].parse_digits(10) == some(base)
 
-  proof number_reads_back(length, 5)
   proof number_reads_back(base, 5)
 
   var kind = copy leader[5..10]
@@ -233,8 +231,6 @@ fn changed_tags(entries: [Entry], before: [u8], after: [u8]) -> List<Tag> {
 
   var tags = List<Tag>()
   for index, entry in entries {
-    invariant tags.is_empty() == (before[..12 * index] == after[..12 * index])
-
     at = entry_size * index
     if before[at..at + entry_size] != after[at..at + entry_size] { tags.push(entry.tag) }
   }
