@@ -1,13 +1,7 @@
 # Notes
 
 ## Open questions about the spec
-1. Should `repair` refuse a record in which every entry ends at its own field terminator, but one
-   begins after some bytes that no field covers? Such an entry looks just like a wrong start, so
-   today those bytes become part of the field, and the report names its tag.
-2. Should `repair` look harder than `to-text` for the start of the next record? If one is cut short,
-   and the next has a damaged leader, such as `45e0`, they count as one. Nearly always that's
-   skipped. But if the pieces happen to suit the first one's entries, today it's repaired as one
-   record, and the report names the tags.
+None.
 
 ## Rules that must always hold
 1. A well-formed record comes back from text with every field intact and in order.
@@ -19,7 +13,8 @@
    commands never repair anything.
 5. One bad record doesn't cost me the good ones, and no record is dropped without my being told.
 6. Nothing that I type into a field can break the structure of the file that's written.
-7. My input file is never overwritten, and an output file is never left half written.
+7. My input file is never overwritten, and an output file or a file of rejects is never left half
+   written.
 8. A conversion that yields no record never creates, empties or replaces the file after `-o`, and
    never exits with 0.
 9. A damaged file no larger than one record may be, 99,999 bytes, is dealt with in a few seconds at
@@ -28,6 +23,8 @@
 11. `to-text` accepts every record that repair writes, and repairing that output again changes
     nothing.
 12. Repair changes or skips no record without my being told.
+13. With `--rejects`, each record ends up in the output or the rejects, never both.
+14. A rejected record has exactly the bytes that it came with.
 
 ## Other rules
 - An input has no records if it's empty, or has only what's ignored around records. Its refusal has
@@ -35,10 +32,17 @@
 - An output that's the same file as the input is refused, with exit code 2, even if the shell
   redirects it. But after `> input` the shell has already emptied the file, and a pipe hides it.
   If standard error is the input, the refusal has no message.
+- A file of rejects that's also the input, the output or standard error is refused, with exit code
+  2, even if it doesn't exist yet. So is a pipe, or any device but /dev/null.
+- The rejects are saved just before the output. So a run that can't save them leaves the file after
+  `-o` as it was, and one that fails any earlier leaves both.
+- A reject that has no record terminator keeps the padding after it. A reject in text keeps any
+  byte-order mark on its first line, even at the start of the input.
 - A record ends at its first record terminator, whatever its leader says. If the leader gives
   another length, the record is skipped. A stray terminator makes two pieces, and each is reported.
 - A damaged record ends early if another leader and directory begin inside it, since it may have
   lost its terminator. If the next record has no directory to find, the two share one report.
+  `repair` looks no harder, so it repairs the two as one if their pieces suit the first's entries.
 - A leader and directory inside a field are just text if the record around them is well-formed. So
   one that's cut by exactly the next one's size converts as one with it, if their last fields also
   line up. In a damaged record they begin another, so its report can blame sound fields, and a last
@@ -71,5 +75,8 @@
   Padding is only dropped from its end if it has no record terminator.
 - Entries that each give exactly one piece, a different one each, stay as they are. Otherwise each
   start has to be above the one before, and the entries take the pieces in order.
+- A damaged record isn't repaired if each entry's last byte is a field terminator, a different one
+  each, and no entry covers the byte before one of them. The reason names the first such field in
+  the data.
 - A repair's report has the tag of each changed entry, even if tags repeat. An empty 001 is shown as
   `(id )`.
