@@ -71,7 +71,8 @@ terminators, so it can't know:
 
 - That text was lost from inside a field. The field is kept as it is now.
 - That rising starts are in the wrong order. Each tag then gets another field's text.
-- That some bytes before a field belonged to none. They become part of it.
+- That some bytes before a field belonged to none, unless every entry ends at its own field
+  terminator. If they all do, the record is skipped. If not, the bytes become part of the field.
 - That a record which was cut short has run into one with a damaged leader. The two count as one,
   which is skipped unless its fields happen to suit the first one's directory.
 

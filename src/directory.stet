@@ -122,6 +122,17 @@ fn mark_shared(entries: [Entry]) -> List<Bool> {
   marks
 }
 
+// Returns the first entry in the data that begins after bytes which no entry covers.
+pub fn first_after_gap(entries: [Entry]) -> Entry? {
+  var end = 0
+  for index in indexes_by_start(entries) {
+    if entries[index].start > end { return entries[index] }
+    end = max(end, entries[index].end())
+  }
+
+  none
+}
+
 fn indexes_by_start(entries: [Entry]) -> List<Int> {
   claim result.size == entries.size
   claim every index in result { 0 <= index < entries.size }

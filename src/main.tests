@@ -935,3 +935,13 @@ test "a blank length is taken for padding, so its record isn't repaired" with sc
     "skipped 1 of 2 records",
   ])
 }
+
+test "a damaged record with bytes that no field covers isn't repaired" with scenarios {
+  gap = "00064nam a2200049 i 45e0001000300002245000900005^xxb1^10|aEmma^~"
+  expect_repair(gap + walden.replace("i 4500", "i 45e0"), 1, walden, [
+    "record 1, byte 0: skipped: the leader doesn't have MARC 21's 22 at positions 10-11 and 4500 at 20-23; not repaired: field 001 begins after bytes that no field covers",
+    "record 2, byte 64: repaired (id b3): layout",
+    "repaired 1 of 2 records",
+    "skipped 1 of 2 records",
+  ])
+}

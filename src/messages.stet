@@ -91,6 +91,7 @@ pub fn obstacle(reason: repair.Obstacle) -> Text {
       "it ends with {size.with_noun("byte", "bytes")} after its last field terminator"
     :field_count(entries, pieces) =>
       "its directory lists {entries.with_noun("field", "fields")}, but it has {pieces}"
+    :after_gap(tag) => "field {tag} begins after bytes that no field covers"
     :unknown_order => "its entries don't each give one field, and their starts don't rise"
     :field_too_long(tag, size) => over_limit("field {tag}", size, iso2709.max_field_bytes)
     :record_too_long(size) => over_limit("the record", size, iso2709.max_record_bytes)

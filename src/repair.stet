@@ -1,6 +1,6 @@
 // Puts right the bookkeeping of a damaged ISO 2709 record whose fields are all still there. The
 // fields are found by their terminators, and their bytes stay where they are.
-import ./directory { Entry, overlapping }
+import ./directory { Entry, first_after_gap, overlapping }
 import ./iso2709 { entry_size, is_entry, is_padding }
 import ./layout { entry_at, is_stored_in, length_at, start_at }
 import ./record { Address, Record, Tag, escape, field_terminator, leader_size, record_terminator }
@@ -15,6 +15,7 @@ pub type Obstacle =
   | no_directory
   | left_over(size: Int)
   | field_count(entries: Int, pieces: Int)
+  | after_gap(Tag)
   | unknown_order
   | field_too_long(Tag, size: Int)
   | record_too_long(size: Int)
@@ -92,6 +93,7 @@ pub fn rebuild(damaged: [u8]) -> Repaired {
   listing = if has_own_pieces(entries, data) {
     copy old_listing
   } else {
+    check_for_gap(entries, data)
     list_in_order(entries, data)
   }
 
@@ -142,6 +144,20 @@ fn is_piece(data: [u8], entry: Entry) -> Bool {
   entry.end() <= data.size
     and (entry.start == 0 or data[entry.start - 1] == field_terminator)
     and data[entry.start..entry.end()].find(field_terminator) == some(entry.length - 1)
+}
+
+// If every entry ends where it should, a late start may well be right too. The bytes before it then
+// belong to no field, and taking the whole piece would add them to one.
+fn check_for_gap(entries: [Entry], data: [u8]) {
+  if has_own_terminators(entries, data) and first_after_gap(entries) is some(entry) {
+    fail Obstacle.after_gap(entry.tag)
+  }
+}
+
+// True if each entry's last byte is a field terminator, and no two have the same one.
+fn has_own_terminators(entries: [Entry], data: [u8]) -> Bool {
+  entries.all(entry => entry.length > 0 and data.get(entry.end() - 1) == some(field_terminator))
+    and Set.of(entries.map(entry => entry.end())).size == entries.size
 }
 
 // Returns a directory in which the entries take the pieces in order.

@@ -55,7 +55,7 @@ test "a repaired record can take 99,999 bytes with its terminator, and no more" 
 test "entries whose starts rise take the pieces in order" {
   expect rebuild(novel_with(36, "245001900003100000900022"))
     == restored([:directory(["245", "100"])])
-  expect rebuild(novel_with(24, each("0010004", "0010000", "0010023", "001000200001")))
+  expect rebuild(novel_with(24, each("0010004", "0010000", "0010023", "001000300001")))
     == restored([:directory(["001"])])
   expect rebuild(novel_with(48, each("1000010", "100999999999", "100001900004")))
     == restored([:directory(["100"])])
@@ -63,9 +63,27 @@ test "entries whose starts rise take the pieces in order" {
 
 test "an entry has to give a whole piece, and only one, to stay" {
   // Each of these entries ends at a terminator, and none overlaps another.
-  expect rebuild(novel_with(36, "245001500008")) == restored([:directory(["245"])])
+  expect rebuild(novel_with(36, "245001500008")) fails :after_gap("245")
   expect rebuild(novel_with(36, "245002900003100000000032"))
     == restored([:directory(["245", "100"])])
+}
+
+test "bytes before a field aren't added to it if every entry ends at its own terminator" {
+  expect rebuild(packed("00043nam a2200037 i 45e0001000300002^xxb1^~")) fails :after_gap("001")
+  expect rebuild(novel_with(24, "001000200001")) fails :after_gap("001")
+  expect rebuild(novel_with(48, "100000100031")) fails :after_gap("100")
+
+  // The entries may be in any order, and others may overlap.
+  expect rebuild(novel_with(36, "100000800024245001900004")) fails :after_gap("245")
+  expect rebuild(novel_with(36, "245002100002100000800024")) fails :after_gap("100")
+}
+
+test "a start is still put right if it leaves no gap, or if an entry's end is wrong too" {
+  expect rebuild(novel_with(36, "245002100002")) == restored([:directory(["245"])])
+
+  // The last entry ends too soon, at the title's terminator, or just after it with no bytes.
+  last = each("100000800023", "100000100022", "100000000032")
+  expect rebuild(novel_with(36, "245001500008{last}")) == restored([:directory(["245", "100"])])
 }
 
 test "entries that each have a piece of their own stay, in any order" {
@@ -132,8 +150,8 @@ test "repair goes by the pieces, and can't know what they should have been" {
     // The starts rise, but the data is in the other order.
     ("00057nam a2200049 i 4500001000300000003000400003^DLC^b1^~", ["DLC", "b1"]),
 
-    // Two bytes belonged to no field.
-    ("00043nam a2200037 i 45e0001000300002^xxb1^~", ["xxb1"]),
+    // Two bytes belonged to no field, and the entry's length is wrong.
+    ("00043nam a2200037 i 45e0001000200002^xxb1^~", ["xxb1"]),
 
     // One record was cut short, and the next has a damaged leader and just enough fields.
     (

@@ -52,6 +52,10 @@ def model(record):
     pieces = [(len(piece[0]), piece.start()) for piece in re.finditer(rb"[^\x1e]*\x1e", data)]
     if len(pieces) != len(old):
         return None
+    covered = {at for _, length, start in old for at in range(start, start + length)}
+    ends = sorted(start + length for _, length, start in old if length)
+    if ends == [start + length for length, start in pieces] and any(start and start - 1 not in covered for _, _, start in old):
+        return None
     if sorted(entry[1:] for entry in old) == sorted(pieces):
         new = old
     elif all(a[2] < b[2] for a, b in zip(old, old[1:])):
@@ -85,6 +89,11 @@ def damaged_record():
     fields = [(tag, value() if tag < b"010" else b"1 \x1fa" + value()) for tag in tags]
     order = rng.sample(range(len(fields)), len(fields)) if rng.random() < 0.3 else None
     record = bytearray(pack(fields, order, rng.choice([len, len, characters])))
+    while rng.random() < 0.2:  # An entry begins early or late, but keeps its end.
+        entry = 24 + 12 * rng.randrange(len(fields))
+        length, start = int(record[entry + 3:entry + 7]), int(record[entry + 7:entry + 12])
+        shift = rng.randint(-min(start, 9), length)
+        record[entry + 3:entry + 12] = b"%04d%05d" % (length - shift, start + shift)
     for _ in range(rng.randrange(4)):
         entry, other = (24 + 12 * rng.randrange(len(fields)) for _ in range(2))
         anywhere = rng.randrange(len(record))
