@@ -209,7 +209,7 @@ fn decode_first(bytes: [u8], edit size: Size) -> iso2709.Decoded {
 }
 
 spec fn lines_read() -> [[u8]] {
-  io.Reader.read_line.calls.flat_map(call => if call.result is some(some(line)) {
+  io.Reader.read_until.calls.flat_map(call => if call.result is some(some(line)) {
     [line]
   } else {
     []
@@ -217,31 +217,31 @@ spec fn lines_read() -> [[u8]] {
 }
 
 spec fn is_packed(line: Int) -> Bool {
-  any pack_record(_, packed, first, _) returned _ { first <= line < first + packed.size }
+  any pack_record(_, packed, first, _, _) returned _ { first <= line < first + packed.size }
 }
 
 pub fn to_marc(edit input: io.Reader, write: fn([u8]) fails io.Error) -> Tally {
   // It reads to the end, and every line that isn't blank goes to a record.
-  claim if succeeds { last io.Reader.read_line returned none }
+  claim if succeeds { last io.Reader.read_until returned none }
   claim if succeeds {
     every at, line in lines_read() { notation.is_blank(line) or is_packed(at + 1) }
   }
 
   // A record gets its lines as they were read, with their number, and no line goes to two.
-  claim before pack_record(_, packed, first, _) {
+  claim before pack_record(_, packed, first, _, _) {
     1 <= first
       and first - 1 + packed.size <= lines_read().size
       and packed == lines_read()[first - 1..first - 1 + packed.size]
-      and every pack_record(_, earlier, start, _) returned _ { start + earlier.size <= first }
+      and every pack_record(_, earlier, start, _, _) returned _ { start + earlier.size <= first }
   }
 
   // It runs to the next LEADER line or the end of the input, so it's never cut short or merged.
-  claim before pack_record(_, packed, first, _) {
+  claim before pack_record(_, packed, first, _, _) {
     (every line in packed[1..] { not notation.begins_record(line) })
       and if lines_read().get(first - 1 + packed.size) is some(next) {
         notation.begins_record(next)
       } else {
-        last io.Reader.read_line returned none
+        last io.Reader.read_until returned none
       }
   }
 
@@ -251,7 +251,8 @@ pub fn to_marc(edit input: io.Reader, write: fn([u8]) fails io.Error) -> Tally {
   }
 
   var tally = Tally {}, lines = List<List<u8>>(), first_line: Size = 1
-  while input.read_line() is some(line) {
+  var has_line_feed = true
+  while read_line(edit input, edit has_line_feed) is some(line) {
     invariant first_line >= 1 and first_line - 1 + lines.size == lines_read().size
     invariant lines == lines_read()[first_line - 1..]
     invariant every at in 1..lines.size { not notation.begins_record(lines[at]) }
@@ -259,7 +260,7 @@ pub fn to_marc(edit input: io.Reader, write: fn([u8]) fails io.Error) -> Tally {
       notation.is_blank(lines_read()[at]) or is_packed(at + 1)
     }
 
-    invariant every pack_record(_, earlier, start, _) returned _ {
+    invariant every pack_record(_, earlier, start, _, _) returned _ {
       start + earlier.size <= first_line
     }
 
@@ -267,7 +268,7 @@ pub fn to_marc(edit input: io.Reader, write: fn([u8]) fails io.Error) -> Tally {
       and tally.converted + tally.skipped == pack_record.calls.size
 
     if notation.begins_record(line) and not lines.is_empty() {
-      pack_record(edit tally, lines, first_line, write)
+      pack_record(edit tally, lines, first_line, true, write)
       first_line = Size.of(first_line + lines.size) else panic("no input has 2^56 lines")
       lines.clear()
     }
@@ -275,14 +276,28 @@ pub fn to_marc(edit input: io.Reader, write: fn([u8]) fails io.Error) -> Tally {
     if lines.is_empty() and notation.is_blank(line) { first_line += 1 } else { lines.push(line) }
   }
 
-  if not lines.is_empty() { pack_record(edit tally, lines, first_line, write) }
+  if not lines.is_empty() {
+    pack_record(edit tally, lines, first_line, has_line_feed, write)
+  }
+
   tally
 }
 
+// Unlike the reader's own `read_line`, this drops only the LF, and keeps a CR or a byte-order mark.
+// Only the input's last line can have no LF.
+fn read_line(edit input: io.Reader, edit has_line_feed: Bool) -> List<u8>? {
+  offset = input.position()
+  line = try input.read_until('\n')
+  has_line_feed = input.position() - offset > line.size
+  line
+}
+
+// `is_ended` is true if the last of the lines had an LF, as all the others did.
 fn pack_record(
   edit tally: Tally,
   lines: [List<u8>],
   first_line: Size,
+  is_ended: Bool,
   write: fn([u8]) fails io.Error,
 ) {
   require lines.size > 0
@@ -326,10 +341,15 @@ fn pack_record(
 
   // The ends of lines are ignored, but in a control field each position has a meaning.
   for index, field in parsed.fields {
-    if is_control(field.tag) and lines[index + 1].ends_with(" ") {
+    has_line_feed = is_ended or index + 2 < lines.size
+    if is_control(field.tag) and ends_with_space(lines[index + 1], has_line_feed) {
       tally.report("line {first_line + 1 + index}", "warning: {messages.trimmed(field.tag)}")
     }
   }
 
   tally.keep(bytes, write)
+}
+
+fn ends_with_space(line: [u8], has_line_feed: Bool) -> Bool {
+  line.ends_with(" ") or (has_line_feed and line.ends_with(" \r"))
 }

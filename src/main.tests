@@ -578,9 +578,10 @@ test "padding after a record that's cut short doesn't change its report" (
 }
 
 test "blanks typed as spaces at the end of a control field aren't lost silently" with scenarios {
-  input = "LEADER 00000nam a2200000 i 4500\n008 891101s1990    maua   j      000 0 eng  \n"
+  input = "LEADER 00000nam a2200000 i 4500\n008 891101s1990    maua   j      000 0 eng  "
+  ending = each("\n", "\r\n", "", "\r\n001 b1")
   with_tool(() => {
-    expect run_command("to-marc -o out", input: input) == CommandResult {
+    expect run_command("to-marc -o out", input: input + ending) == CommandResult {
       stderr: "marc: record 1, line 2: warning: left out the spaces at the end of field 008 (write # for a blank)\n",
     }
   })
