@@ -1,4 +1,5 @@
 // Converts a stream a record at a time. A bad record is reported on standard error and skipped.
+// Each converted record is passed to `write`, and each skipped one to `set_aside`, as it was read.
 import io
 import ./iso2709
 import ./layout { fits, is_stored_in }
@@ -34,8 +35,8 @@ fn Tally.keep(edit self, converted: [u8], write: fn([u8]) fails io.Error) {
   @converted += 1
 }
 
-fn Tally.skip(edit self, place: Str, reason: Str) {
-  @report(place, "skipped: {reason}")
+fn Tally.skip(edit self, original: [u8], set_aside: fn([u8]) fails io.Error) {
+  set_aside(original)
   @skipped += 1
 }
 
@@ -43,14 +44,19 @@ fn Tally.skip(edit self, place: Str, reason: Str) {
 pub type Goal = text | repair
 
 // Records are found by their terminators, since a damaged record's length can't be trusted.
-pub fn from_marc(edit input: io.Reader, goal: Goal, write: fn([u8]) fails io.Error) -> Tally {
+pub fn from_marc(
+  edit input: io.Reader,
+  goal: Goal,
+  write: fn([u8]) fails io.Error,
+  set_aside: fn([u8]) fails io.Error,
+) -> Tally {
   // It reads to the end, and unpacks each chunk that it reads, once.
   claim if succeeds { last io.Reader.read_until returned none }
   claim if succeeds {
     unpack_chunk.calls.size == io.Reader.read_until.calls.size - 1
   }
 
-  claim before unpack_chunk(_, bytes, _, _, _) {
+  claim before unpack_chunk(_, bytes, _, _, _, _) {
     last io.Reader.read_until returned some(chunk) and (bytes == chunk or bytes == chunk + [0x1d])
   }
 
@@ -59,14 +65,14 @@ pub fn from_marc(edit input: io.Reader, goal: Goal, write: fn([u8]) fails io.Err
       and result.converted + result.skipped == unpack_record.calls.size
   }
 
-  claim before unpack_record(_, _, _, passed, _) { passed == goal }
+  claim before unpack_record(_, _, _, passed, _, _) { passed == goal }
 
   var tally = Tally {}
   loop {
     offset = input.position()
     var bytes = input.read_until(record_terminator) else return tally
     if input.position() - offset > bytes.size { bytes.push(record_terminator) }
-    unpack_chunk(edit tally, bytes, offset, goal, write)
+    unpack_chunk(edit tally, bytes, offset, goal, write, set_aside)
   }
 }
 
@@ -77,17 +83,18 @@ fn unpack_chunk(
   offset: Int,
   goal: Goal,
   write: fn([u8]) fails io.Error,
+  set_aside: fn([u8]) fails io.Error,
 ) {
   // Every byte after the padding goes to a record, and only to one.
-  claim before unpack_record(_, rest, start, _, _) {
+  claim before unpack_record(_, rest, start, _, _, _) {
     start == offset + bytes.size - rest.size
       and bytes.ends_with(rest)
-      and every unpack_record(_, _, earlier, _, _) returned size { earlier + size <= start }
+      and every unpack_record(_, _, earlier, _, _, _) returned size { earlier + size <= start }
   }
 
   claim if succeeds {
     every at in offset + iso2709.padding_size(bytes)..offset + bytes.size {
-      any unpack_record(_, _, start, _, _) returned size { start <= at < start + size }
+      any unpack_record(_, _, start, _, _, _) returned size { start <= at < start + size }
     }
   }
 
@@ -99,7 +106,7 @@ fn unpack_chunk(
 
   var at = iso2709.padding_size(bytes)
   while at < bytes.size {
-    at += unpack_record(edit tally, bytes[at..], offset + at, goal, write)
+    at += unpack_record(edit tally, bytes[at..], offset + at, goal, write, set_aside)
   }
 }
 
@@ -110,6 +117,7 @@ fn unpack_record(
   offset: Int,
   goal: Goal,
   write: fn([u8]) fails io.Error,
+  set_aside: fn([u8]) fails io.Error,
 ) -> Size {
   claim if succeeds {
     result <= bytes.size
@@ -151,8 +159,11 @@ fn unpack_record(
   var size: Size = bytes.size
   decoded = decode_first(bytes, edit size) catch damaged {
     match goal {
-      :text => tally.skip("byte {offset}", messages.damage(damaged))
-      :repair => repair_record(edit tally, bytes[..size], offset, damaged, write)
+      :text => {
+        tally.report("byte {offset}", "skipped: {messages.damage(damaged)}")
+        tally.skip(bytes[..size], set_aside)
+      }
+      :repair => repair_record(edit tally, bytes[..size], offset, damaged, write, set_aside)
     }
 
     return size
@@ -179,12 +190,14 @@ fn repair_record(
   offset: Int,
   damaged: iso2709.Damaged,
   write: fn([u8]) fails io.Error,
+  set_aside: fn([u8]) fails io.Error,
 ) {
   repaired = repair.rebuild(bytes) catch obstacle {
-    tally.skip(
+    tally.report(
       "byte {offset}",
-      "{messages.damage(damaged)}; not repaired: {messages.obstacle(obstacle)}",
+      "skipped: {messages.damage(damaged)}; not repaired: {messages.obstacle(obstacle)}",
     )
+    tally.skip(bytes, set_aside)
     return
   }
 
@@ -217,10 +230,14 @@ spec fn lines_read() -> [[u8]] {
 }
 
 spec fn is_packed(line: Int) -> Bool {
-  any pack_record(_, packed, first, _, _) returned _ { first <= line < first + packed.size }
+  any pack_record(_, packed, first, _, _, _) returned _ { first <= line < first + packed.size }
 }
 
-pub fn to_marc(edit input: io.Reader, write: fn([u8]) fails io.Error) -> Tally {
+pub fn to_marc(
+  edit input: io.Reader,
+  write: fn([u8]) fails io.Error,
+  set_aside: fn([u8]) fails io.Error,
+) -> Tally {
   // It reads to the end, and every line that isn't blank goes to a record.
   claim if succeeds { last io.Reader.read_until returned none }
   claim if succeeds {
@@ -228,15 +245,15 @@ pub fn to_marc(edit input: io.Reader, write: fn([u8]) fails io.Error) -> Tally {
   }
 
   // A record gets its lines as they were read, with their number, and no line goes to two.
-  claim before pack_record(_, packed, first, _, _) {
+  claim before pack_record(_, packed, first, _, _, _) {
     1 <= first
       and first - 1 + packed.size <= lines_read().size
       and packed == lines_read()[first - 1..first - 1 + packed.size]
-      and every pack_record(_, earlier, start, _, _) returned _ { start + earlier.size <= first }
+      and every pack_record(_, earlier, start, _, _, _) returned _ { start + earlier.size <= first }
   }
 
   // It runs to the next LEADER line or the end of the input, so it's never cut short or merged.
-  claim before pack_record(_, packed, first, _, _) {
+  claim before pack_record(_, packed, first, _, _, _) {
     (every line in packed[1..] { not notation.begins_record(line) })
       and if lines_read().get(first - 1 + packed.size) is some(next) {
         notation.begins_record(next)
@@ -260,7 +277,7 @@ pub fn to_marc(edit input: io.Reader, write: fn([u8]) fails io.Error) -> Tally {
       notation.is_blank(lines_read()[at]) or is_packed(at + 1)
     }
 
-    invariant every pack_record(_, earlier, start, _, _) returned _ {
+    invariant every pack_record(_, earlier, start, _, _, _) returned _ {
       start + earlier.size <= first_line
     }
 
@@ -268,7 +285,7 @@ pub fn to_marc(edit input: io.Reader, write: fn([u8]) fails io.Error) -> Tally {
       and tally.converted + tally.skipped == pack_record.calls.size
 
     if notation.begins_record(line) and not lines.is_empty() {
-      pack_record(edit tally, lines, first_line, true, write)
+      pack_record(edit tally, lines, first_line, true, write, set_aside)
       first_line = Size.of(first_line + lines.size) else panic("no input has 2^56 lines")
       lines.clear()
     }
@@ -277,7 +294,7 @@ pub fn to_marc(edit input: io.Reader, write: fn([u8]) fails io.Error) -> Tally {
   }
 
   if not lines.is_empty() {
-    pack_record(edit tally, lines, first_line, has_line_feed, write)
+    pack_record(edit tally, lines, first_line, has_line_feed, write, set_aside)
   }
 
   tally
@@ -299,6 +316,7 @@ fn pack_record(
   first_line: Size,
   is_ended: Bool,
   write: fn([u8]) fails io.Error,
+  set_aside: fn([u8]) fails io.Error,
 ) {
   require lines.size > 0
   claim if succeeds {
@@ -329,13 +347,14 @@ fn pack_record(
       )
     }
 
-    tally.skipped += 1
+    tally.skip(as_read(lines, is_ended), set_aside)
     return
   }
 
   bytes = iso2709.encode(parsed) catch excess {
     line = if excess is :field(index, _) { first_line + 1 + index } else { first_line }
-    tally.skip("line {line}", messages.too_long(parsed, excess))
+    tally.report("line {line}", "skipped: {messages.too_long(parsed, excess)}")
+    tally.skip(as_read(lines, is_ended), set_aside)
     return
   }
 
@@ -348,6 +367,12 @@ fn pack_record(
   }
 
   tally.keep(bytes, write)
+}
+
+fn as_read(lines: [List<u8>], is_ended: Bool) -> List<u8> {
+  var bytes = lines.join([u8('\n')])
+  if is_ended { bytes.push('\n') }
+  bytes
 }
 
 fn ends_with_space(line: [u8], has_line_feed: Bool) -> Bool {

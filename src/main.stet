@@ -15,19 +15,29 @@ type Command =
 data Files {
   input: cli.FileOrDash?,   // the file to read, if not standard input
   output: cli.FileOrDash?,  // the file to write, if not standard output
+  rejects: cli.File?,       // the file to write each skipped record to, exactly as it was read
 }
 
 Options is cli.Cli { command as "COMMAND" }
-Files is cli.Cli { input as "FILE", output as "-o --output FILE" }
+
+Files is cli.Cli {
+  input as "FILE", output as "-o --output FILE", rejects as "--rejects FILE"
+}
 
 const not_converted: u8 = 1
 const could_not_run: u8 = 2
 
-type Stop = output_is_input | errors_go_to_input | no_records | nothing_converted
+type Stop =
+  | output_is_input
+  | errors_go_to_input
+  | rejects_are_input
+  | no_records
+  | nothing_converted
+  | only_rejects
 
-// The only way that a file is changed is by one all-or-nothing save, once the input has been
-// checked against that same path.
-claim never uses files except [files.read, io.save_or_print]
+// The only way that a file is changed is by one all-or-nothing save of the output and one of the
+// rejects, once the input has been checked against that same path.
+claim never uses files except [files.read, io.save_or_print, io.save_with]
 
 claim before io.save_or_print(saved, _) {
   open_input(target: saved) returned _ and io.save_or_print never called
@@ -70,33 +80,55 @@ fn open_input(source: Path?, target: Path?) -> io.Reader {
   redirected.into_reader()
 }
 
+fn check_rejects(rejects: Path, source: Path?) {
+  if are_one_file(source else standard_input, rejects) { fail Stop.rejects_are_input }
+}
+
+// Like `io.save_with`, but with no path the rejects are dropped.
+fn save_rejects<E>(rejects: Path?, fill: fn(fn([u8]) fails io.Error) fails E | io.Error) {
+  if rejects is some(path) {
+    io.save_with(path, fill: fill)
+  } else {
+    fill(_ => {})
+  }
+}
+
 fn run(command: Command) -> Tally {
   claim if succeeds {
     convert.from_marc returned result or convert.to_marc returned result
   }
 
   // Only the repair command repairs.
-  claim before convert.from_marc(_, goal, _) { (goal is :repair) == (command is :repair(_)) }
+  claim before convert.from_marc(_, goal, _, _) { (goal is :repair) == (command is :repair(_)) }
 
   files = match command {
     :to_text(named) | :to_marc(named) | :repair(named) => named
   }
 
+  source = files.input?.path()
   target = files.output?.path()
-  var input = open_input(files.input?.path(), target), tally = Tally {}
+  rejects = files.rejects?.path()
+  var input = open_input(source, target), tally = Tally {}
+  if rejects is some(path) { check_rejects(path, source) }
   io.save_or_print(target, write => {
     // The save only goes ahead if this succeeds, so never without a record to put in the file.
     claim if succeeds { convert.Tally.keep.calls.size > 0 }
 
-    tally = match command {
-      :to_text(_) => convert.from_marc(edit input, :text, write)
-      :to_marc(_) => convert.to_marc(edit input, write)
-      :repair(_) => convert.from_marc(edit input, :repair, write)
-    }
+    // These are saved first, so that the output is never replaced if they can't be.
+    save_rejects(rejects, set_aside => {
+      tally = match command {
+        :to_text(_) => convert.from_marc(edit input, :text, write, set_aside)
+        :to_marc(_) => convert.to_marc(edit input, write, set_aside)
+        :repair(_) => convert.from_marc(edit input, :repair, write, set_aside)
+      }
 
-    // Either a step before this one has failed, or the input is probably the wrong file.
-    if tally.total() == 0 { fail Stop.no_records }
-    if tally.converted == 0 { fail Stop.nothing_converted }
+      // Either a step before this one has failed, or the input is probably the wrong file.
+      if tally.total() == 0 { fail Stop.no_records }
+    })
+
+    if tally.converted == 0 {
+      fail if rejects is none { Stop.nothing_converted } else { Stop.only_rejects }
+    }
   })
 
   tally
@@ -113,10 +145,14 @@ fn main() -> u8 {
     return match e {
       Stop(:output_is_input) => io.report(could_not_run, "marc: the output would replace the input")
       Stop(:errors_go_to_input) => could_not_run  // A message would go there too.
+      Stop(:rejects_are_input) =>
+        io.report(could_not_run, "marc: the rejects would replace the input")
       Stop(:no_records) =>
         io.report(not_converted, "marc: the input has no records, so nothing was written")
       Stop(:nothing_converted) =>
         io.report(not_converted, "marc: no record converted, so nothing was written")
+      Stop(:only_rejects) =>
+        io.report(not_converted, "marc: no record converted, so only the rejects were written")
       io.Error(reason) => io.report(could_not_run, "marc: {reason}")
     }
   }

@@ -946,3 +946,119 @@ test "a damaged record with bytes that no field covers isn't repaired" with scen
     "skipped 1 of 2 records",
   ])
 }
+
+const only_rejects = "marc: no record converted, so only the rejects were written\n"
+const walden_text = "LEADER 00000nam#a2200000#i#4500\n001 b3\n245 10 $a Walden\n\n"
+
+test "rejects can be mended and run through again, until none is left" with scenarios {
+  counted = "00072nam a2200049 i 4500001000300000245001900003^b2^10|aThérèse Raquin^~"
+  mended = "00074nam a2200049 i 4500001000300000245002100003^b2^10|aThérèse Raquin^~"
+  cut = "00069nam a2200049 i 4500001000300000245001600003^b4^10|aMiddlem~"
+  emma_text = "LEADER 00000nam#a2200000#i#4500\n001 b1\n245 10 $a Emma\n\n"
+  with_tool(() => {
+    write_file("in.mrc", packed("{emma}{counted}\r\n{walden}\n{cut}\n"))
+    first = run_command("to-text in.mrc --rejects bad.mrc")
+    expect first == run_command("to-text in.mrc")
+    expect first.exit_code == 1 and first.stdout == emma_text + walden_text
+    expect first.stderr.ends_with("marc: skipped 2 of 4 records\n")
+    expect read_file_bytes("bad.mrc") == packed(counted + cut)
+
+    second = run_command("repair bad.mrc --rejects worse.mrc")
+    expect second.exit_code == 1 and second.stdout.bytes == packed(mended)
+    expect second.stderr.contains("repaired (id b2)")
+    expect read_file_bytes("worse.mrc") == packed(cut)
+
+    expect run_command("to-text --rejects bad.mrc", input: packed(walden))
+      == CommandResult { stdout: walden_text }
+    expect read_file("bad.mrc") == ""
+    expect run_command("repair bad.mrc") == no_records
+  })
+}
+
+test "a reject in text keeps its blank lines and line endings" with scenarios {
+  records = [
+    "001 b1\n245 10 $a Emma",
+    "001 b2\n245 10 $a Nana $12.99",
+    "001 b3\n245 10 $a Walden",
+  ].map(fields => "LEADER 00000nam#a2200000#i#4500\n{fields}\n\n".replace("\n", "\r\n"))
+  with_tool(() => {
+    write_file("in.txt", records.join(""))
+    result = run_command("to-marc in.txt --rejects bad.txt")
+    expect result.stdout.bytes == packed(emma + walden)
+    expect_reports(result, ["record 2, line 7"], 2, 1)
+    expect read_file("bad.txt") == records[1]
+  })
+}
+
+test "a reject in text has nothing added or dropped at either end" with scenarios {
+  first = each("\u{feff}LEADER 0\n", "My records\r\r\n \t\n\u{feff}\n")
+  last = "\u{feff}LEADER 00000\r\n001 b2" + each("", "\r", "\n", " \r\n", "\n\n ")
+  with_tool(() => {
+    for above in ["", "\u{feff}\r\n\n"] {
+      _ = run_command("to-marc --rejects bad", input: above + first + novel_text + last)
+      expect read_file("bad") == first + last
+    }
+  })
+}
+
+test "if every record is skipped, only the rejects are written" with scenarios {
+  first = emma.replace("i 4500", "i 45e0")
+  second = walden.replace("~", "")
+  with_tool(() => {
+    for target in ["", " -o out", " -o new"] {
+      result = run_command("to-text --rejects all.mrc{target}", input: packed("{first}\n{second}"))
+      expect result.exit_code == 1 and result.stdout == "" and result.stderr.ends_with(only_rejects)
+      expect read_file_bytes("all.mrc") == packed(first + second)
+    }
+
+    expect read_file("out") == "old" and read_file("new") is none
+    result = run_command("repair all.mrc")
+    expect result.exit_code == 0 and result.stdout.bytes == packed(emma + walden)
+    expect result.stderr.contains("repaired (id b3): terminator")
+  })
+}
+
+test "a record that only gets a warning isn't a reject" with scenarios {
+  (command, input) = each(
+    ("to-text", "00044nam a2200037 i 4500001000200004^old^1^~"),
+    ("to-marc", "LEADER 00000nam#a2200000#i#4500\n008 eng  \n"),
+  )
+  with_tool(() => {
+    result = run_command("{command} --rejects out", input: packed(input))
+    expect result.exit_code == 0 and result.stderr.contains("warning")
+    expect read_file("out") == ""
+  })
+}
+
+test "an input with no records leaves the rejects alone" with scenarios {
+  command = each("to-text", "to-marc", "repair")
+  with_tool(() => {
+    for rejects in ["out", "new"] {
+      expect run_command("{command} --rejects {rejects}", input: each("", "\r\n")) == no_records
+    }
+
+    expect read_file("out") == "old" and read_file("new") is none
+  })
+}
+
+test "rejects that can't be written fail the run, and leave the output alone" with scenarios {
+  with_tool(() => {
+    write_file("empty", "")
+    for rejects in ["-", "missing/bad", "."] {
+      for rest in ["in.mrc", "in.mrc -o out", "empty"] {
+        result = run_command("to-text {rest} --rejects {rejects}")
+        expect result.exit_code == 2 and result.stdout == ""
+      }
+    }
+
+    expect read_file("out") == "old" and read_file("-") is none
+  })
+}
+
+test "the rejects never replace the input" with scenarios {
+  with_tool(() => {
+    expect run_command("{each("to-text", "to-marc", "repair")} in.mrc --rejects ./in.mrc")
+      == CommandResult { exit_code: 2, stderr: "marc: the rejects would replace the input\n" }
+    expect read_file_bytes("in.mrc") == packed_novel()
+  })
+}
