@@ -1,6 +1,7 @@
 must only panic explicitly
 
 import cli
+import file_details
 import io
 import ./convert { Tally }
 
@@ -30,7 +31,7 @@ const could_not_run: u8 = 2
 type Stop =
   | output_is_input
   | errors_go_to_input
-  | rejects_are_input
+  | rejects_replace(Text)
   | no_records
   | nothing_converted
   | only_rejects
@@ -80,8 +81,24 @@ fn open_input(source: Path?, target: Path?) -> io.Reader {
   redirected.into_reader()
 }
 
-fn check_rejects(rejects: Path, source: Path?) {
-  if are_one_file(source else standard_input, rejects) { fail Stop.rejects_are_input }
+// True if saving to either path would create the same new file.
+fn are_one_new_file(first: Path, second: Path) -> Bool {
+  if io.stat(first) is not none or io.stat(second) is not none { return false }
+
+  // A save follows a link that leads to nothing yet, and `is_within` doesn't.
+  (one, other) = (file_details.resolve_link(first), file_details.resolve_link(second))
+  io.is_within(one, other) and io.is_within(other, one)
+}
+
+// Fails if saving the rejects would replace the input, the output or the reports.
+fn check_rejects(rejects: Path, source: Path?, target: Path?) {
+  if are_one_file(source else standard_input, rejects) { fail Stop.rejects_replace("input") }
+  if are_one_file(target else standard_output, rejects)
+      or (target is some(output) and are_one_new_file(output, rejects)) {
+    fail Stop.rejects_replace("output")
+  }
+
+  if are_one_file(standard_error, rejects) { fail Stop.rejects_replace("reports") }
 }
 
 // Like `io.save_with`, but with no path the rejects are dropped.
@@ -109,7 +126,7 @@ fn run(command: Command) -> Tally {
   target = files.output?.path()
   rejects = files.rejects?.path()
   var input = open_input(source, target), tally = Tally {}
-  if rejects is some(path) { check_rejects(path, source) }
+  if rejects is some(path) { check_rejects(path, source, target) }
   io.save_or_print(target, write => {
     // The save only goes ahead if this succeeds, so never without a record to put in the file.
     claim if succeeds { convert.Tally.keep.calls.size > 0 }
@@ -145,8 +162,8 @@ fn main() -> u8 {
     return match e {
       Stop(:output_is_input) => io.report(could_not_run, "marc: the output would replace the input")
       Stop(:errors_go_to_input) => could_not_run  // A message would go there too.
-      Stop(:rejects_are_input) =>
-        io.report(could_not_run, "marc: the rejects would replace the input")
+      Stop(:rejects_replace(other)) =>
+        io.report(could_not_run, "marc: the rejects would replace the {other}")
       Stop(:no_records) =>
         io.report(not_converted, "marc: the input has no records, so nothing was written")
       Stop(:nothing_converted) =>

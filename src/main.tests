@@ -1062,3 +1062,12 @@ test "the rejects never replace the input" with scenarios {
     expect read_file_bytes("in.mrc") == packed_novel()
   })
 }
+
+test "the rejects and the output can't be one file, even a new one" with scenarios {
+  name = each("out", "new")
+  with_tool(() => {
+    expect run_command("to-text in.mrc -o {name} --rejects {each("", "./")}{name}")
+      == CommandResult { exit_code: 2, stderr: "marc: the rejects would replace the output\n" }
+    expect read_file("out") == "old" and read_file("new") is none
+  })
+}

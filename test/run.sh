@@ -54,6 +54,38 @@ for command in to-text to-marc repair; do
   done
 done
 
+# The rejects replace no other file of the run, however the two are named.
+for rest in 'given --rejects given.link' '--rejects given < given.link' '--rejects given <> given'; do
+  expect_exit 2 sh -c "\"\$PROGRAM\" to-text $rest"
+  expect_text err 'the rejects would replace the input'
+  cmp given.before given
+done
+
+ln -s . here
+ln -s new new.link
+ln -s "$PWD/new.link" far.link
+for rest in '--rejects out' '-o new --rejects here/new' '-o new --rejects new.link' '-o far.link --rejects new'; do
+  expect_exit 2 sh -c "\"\$PROGRAM\" to-text given $rest"
+  expect_text err 'the rejects would replace the output'
+  [ ! -e new ]
+done
+
+expect_exit 2 "$PROGRAM" to-text given --rejects err
+expect_text err 'the rejects would replace the reports'
+
+# Nor are they mixed into a stream.
+for stream in /dev/stdout /dev/stderr; do
+  [ "$("$PROGRAM" to-text given --rejects $stream 2>&1 | grep -c -e junk -e LEADER)" = 0 ]
+  expect_exit 2 "$PROGRAM" to-text given --rejects $stream
+done
+
+# They can be thrown away, or saved through a link to another new file.
+expect_exit 1 "$PROGRAM" to-text given -o /dev/null --rejects /dev/null
+expect_text err 'skipped 1 of 2 records'
+expect_exit 1 "$PROGRAM" to-text given -o ./here/./new.txt --rejects far.link
+diff expected new.txt
+echo junk | cmp - new
+
 # A device can be both, and the shell can redirect to any other file.
 expect_exit 1 sh -c '"$PROGRAM" to-text < /dev/null > /dev/null'
 expect_text err 'the input has no records'
