@@ -273,13 +273,28 @@ fn expect_reports(result: CommandResult, places: [Text], converted: Int, skipped
   expect result.stderr.lines().map(line => copy line.cut_text(": skipped: ").0) == expected
 }
 
+// Runs a command again with --rejects, and checks that only the last message can differ from
+// `plain`, the result without it.
+fn expect_rejects(command: Str, input: [u8], plain: CommandResult, rejects: [u8]) {
+  output = read_file_bytes("out")
+  write_file("out", "old")
+  write_file("bad", "old")
+  stderr = plain.stderr.replace("converted, so nothing was", "converted, so only the rejects were")
+  expect run_command("{command} -o out --rejects bad", input: input)
+    == CommandResult { ..plain, stderr }
+  expect read_file_bytes("out") == output
+  expect read_file_bytes("bad") == copy if plain == no_records { "old".bytes } else { rejects }
+}
+
 type Stored = List<(List<FieldPlan>, Damage?, Bool)> where it.size <= 8
 
 test "each record of a damaged file is converted or reported" (stored: Stored) with scenarios {
   var input = List<u8>(), text = "", places = List<Text>(), converted = 0, is_open = false
+  var rejects = List<u8>()
   for index, (plans, damage, is_padded) in stored {
     record = numbered_record(plans, index + 1)
     if is_padded { input.extend("\r\n") }
+    if is_padded and is_open { rejects.extend("\r\n") }
     if damage is some(kind) {
       bytes = damaged(record, kind)
 
@@ -289,6 +304,7 @@ test "each record of a damaged file is converted or reported" (stored: Stored) w
       }
 
       input.extend(bytes)
+      rejects.extend(bytes)
     } else {
       input.extend(iso2709.encode(record))
       text.add(notation.format(record))
@@ -302,6 +318,7 @@ test "each record of a damaged file is converted or reported" (stored: Stored) w
     result = run_command("to-text -o out", input: input)
     expect_reports(result, places, converted, places.size)
     expect read_file("out") == if converted == 0 { "old" } else { text }
+    expect_rejects("to-text", input, result, rejects)
   })
 }
 
@@ -360,6 +377,7 @@ type Typed = List<(List<FieldPlan>, Slip?, Bool)> where it.size <= 8
 
 test "each record of a mistyped text is converted or reported" (typed: Typed) with scenarios {
   var lines = List<Text>(), places = List<Text>(), outcomes = List<Record?>()
+  var owners = List<Int>()  // For each line, the index of its record's outcome.
   for index, (plans, slip, is_spaced) in typed {
     record = numbered_record(plans, index + 1)
     var own = notation.format(record).trim_end().lines().map(line => copy line)
@@ -381,14 +399,23 @@ test "each record of a mistyped text is converted or reported" (typed: Typed) wi
 
     lines.append(own)
     if is_spaced { lines.push("") }
+    owners.grow_to(lines.size, outcomes.size - 1)
   }
 
   kept = outcomes.filter_map(outcome => outcome)
   file = kept.flat_map(record => iso2709.encode(record))
+  var input = "", rejects = ""
+  for at, line in lines {
+    ending = if at == lines.size - 1 { "" } else if at % 3 == 2 { "\r\n" } else { "\n" }
+    input.add(line + ending)
+    if outcomes[owners[at]] is none { rejects.add(line + ending) }
+  }
+
   with_tool(() => {
-    result = run_command("to-marc -o out", input: lines.join("\n"))
+    result = run_command("to-marc -o out", input: input)
     expect_reports(result, places, kept.size, outcomes.size - kept.size)
     expect read_file_bytes("out") == if kept.is_empty() { copy "old".bytes } else { file }
+    expect_rejects("to-marc", input, result, rejects)
   })
 }
 
@@ -1069,5 +1096,37 @@ test "the rejects and the output can't be one file, even a new one" with scenari
     expect run_command("to-text in.mrc -o {name} --rejects {each("", "./")}{name}")
       == CommandResult { exit_code: 2, stderr: "marc: the rejects would replace the output\n" }
     expect read_file("out") == "old" and read_file("new") is none
+  })
+}
+
+test "whatever fails, the output and the rejects are each the old file or the new" with scenarios {
+  with_tool(() => {
+    write_file("in.mrc", packed("{emma}{walden.replace("4500", "45e0")}"))
+    write_file("bad", "old")
+    check_all_or_nothing("to-text in.mrc -o out --rejects bad", reads: [
+      each("to-marc out", "repair bad"),
+    ])
+  })
+}
+
+test "the output isn't replaced if the disk has no room for the rejects" with scenarios {
+  with_tool(() => {
+    write_file("in.mrc", packed("{emma}{"x".repeat(50_000)}"))
+    write_file("bad", "old")
+    scenarios.main_host().edit_disk(disk => { disk.free_bytes = 20_000 })
+    expect run_command("to-text in.mrc -o out --rejects bad").exit_code == 2
+    expect read_file("out") == "old" and read_file("bad") == "old"
+    expect run_command("to-text in.mrc -o out").exit_code == 1
+  })
+}
+
+test "two commands that write the same rejects act as if one ran after the other" with scenarios {
+  with_tool(() => {
+    check_concurrent(
+      "to-text --rejects out",
+      "repair --rejects out",
+      first_input: "first",
+      second_input: "second",
+    )
   })
 }

@@ -41,8 +41,8 @@ def random_fields():
     return fields
 
 
-def run(command, given, exit_code=0):
-    result = subprocess.run([os.environ["PROGRAM"], command], input=given, capture_output=True, timeout=50)
+def run(command, given, *options, exit_code=0):
+    result = subprocess.run([os.environ["PROGRAM"], command, *options], input=given, capture_output=True, timeout=50)
     assert result.returncode == exit_code, (result.returncode, result.stderr[:500])
     assert exit_code != 0 or not result.stderr, result.stderr[:500]
     return result.stdout, result.stderr.decode()
@@ -88,6 +88,8 @@ for number, fields in enumerate(catalog[:2000], 1):
     damaged.append(assemble(entries, data))
 
 text, report = run("to-text", b"".join(damaged), exit_code=1)
+assert run("to-text", b"".join(damaged), "--rejects", "rejects", exit_code=1) == (text, report)
+assert open("rejects", "rb").read() == b"".join(damaged[1::2])
 reported = [(int(re.search(r"\d+", line)[0]), re.findall(r"(\d{3}) \(start", line)) for line in report.splitlines()[:-1]]
 assert reported == expected
 assert run("to-marc", text)[0] == b"".join(damaged[::2])
@@ -95,3 +97,11 @@ assert run("to-marc", text)[0] == b"".join(damaged[::2])
 # A long run of something else doesn't hide the record after it.
 text, report = run("to-text", b"4500" * 2_000_000 + longest, exit_code=1)
 assert run("to-marc", text)[0] == longest
+
+# Rejects in text, with mixed line endings and any bytes. The last is far too long, and has no line ending.
+texts = [rng.choice([b"", "\ufeff".encode()]) + b"".join(line + rng.choice([b"\n", b"\r\n"]) for line in text.split(b"\n"))
+         for text in run("to-text", file)[0].split(b"\n\n")[:-1]]
+texts[::2] = [text + b"!" + rng.randbytes(20) + b"\n" * rng.randint(1, 3) for text in texts[::2]]
+texts.append(b"LEADER 00000nam#a2200000#i#4500" + b"\r\n500 ## $a x" * 500_000)
+assert run("to-marc", b"".join(texts), "--rejects", "rejects", exit_code=1)[0] == b"".join(map(pack, catalog[1::2]))
+assert open("rejects", "rb").read() == b"".join(texts[::2])

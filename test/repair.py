@@ -10,8 +10,8 @@ WORDS = ["Misérables", "Война", "📚", "the", "history of", " ", "12", "\
 PADDING = rb"(?:[\r\n \0\x1a]|\xef\xbb\xbf)*"
 
 
-def run(command, given):
-    result = subprocess.run([os.environ["PROGRAM"], command], input=given, capture_output=True, timeout=50)
+def run(command, given, *options):
+    result = subprocess.run([os.environ["PROGRAM"], command, *options], input=given, capture_output=True, timeout=50)
     return result.returncode, result.stdout, result.stderr.decode().split("\n")[:-1]
 
 
@@ -121,7 +121,7 @@ def first_leader(file, start, end):
 def expect_model(file):
     """Which records are damaged is taken from to-text's reports. Returns how many were repaired and skipped."""
     reports = {int(re.search(r"byte (\d+)", line)[1]): line for line in run("to-text", file)[2][:-1] if ": skipped: " in line}
-    output, expected, number, at = [], [], 0, 0
+    output, rejects, expected, number, at = [], [], [], 0, 0
     while (at := re.compile(PADDING).match(file, at).end()) < len(file):
         number += 1
         end = file.find(b"\x1d", at) + 1 or len(file)
@@ -133,6 +133,7 @@ def expect_model(file):
                 output.append(repaired[0])
                 expected.append(f"marc: record {number}, byte {at}: repaired: {repaired[1]}")
             else:
+                rejects.append(file[at:end])
                 expected.append(reports[at])
         at = end
 
@@ -142,6 +143,8 @@ def expect_model(file):
         if count:
             expected.append(f"marc: {word} {count} of {number} records")
     exit_code, written, lines = run("repair", file)
+    assert run("repair", file, "--rejects", "rejects.mrc") == (exit_code, written, lines)
+    assert open("rejects.mrc", "rb").read() == b"".join(rejects)
     lines = [re.sub(r" \(id \S*\)(?=: )|; not repaired: .+", "", line) for line in lines]
     assert lines == expected, next(pair for pair in zip(lines + [None], expected + [None]) if pair[0] != pair[1])
     assert (exit_code, written) == (1 if skipped else 0, b"".join(output))
