@@ -62,6 +62,7 @@ pub fn from_marc(
 
   claim if succeeds {
     result.converted == Tally.keep.calls.size
+      and result.skipped == Tally.skip.calls.size
       and result.converted + result.skipped == unpack_record.calls.size
   }
 
@@ -100,12 +101,17 @@ fn unpack_chunk(
 
   claim if succeeds {
     tally.converted == old tally.converted + Tally.keep.calls.size
+      and tally.skipped == old tally.skipped + Tally.skip.calls.size
       and tally.converted + tally.skipped
         == old tally.converted + old tally.skipped + unpack_record.calls.size
   }
 
   var at = iso2709.padding_size(bytes)
   while at < bytes.size {
+    invariant tally.converted == old tally.converted + Tally.keep.calls.size
+      and tally.skipped == old tally.skipped + Tally.skip.calls.size
+      and Tally.keep.calls.size + Tally.skip.calls.size == unpack_record.calls.size
+
     at += unpack_record(edit tally, bytes[at..], offset + at, goal, write, set_aside)
   }
 }
@@ -145,6 +151,12 @@ fn unpack_record(
           and tally.repaired == old tally.repaired
           and tally.skipped == old tally.skipped + 1
       }
+  }
+
+  // It goes to the output or the rejects, never both, and a reject has the bytes that it came with.
+  claim if succeeds {
+    Tally.keep.calls.size + Tally.skip.calls.size == 1
+      and (Tally.keep called or Tally.skip(original: bytes[..result]) returned _)
   }
 
   // A good record is taken whole, and a bad one never takes in a good one that follows it.
@@ -253,10 +265,10 @@ pub fn to_marc(
   }
 
   // It runs to the next LEADER line or the end of the input, so it's never cut short or merged.
-  claim before pack_record(_, packed, first, _, _, _) {
+  claim before pack_record(_, packed, first, is_ended, _, _) {
     (every line in packed[1..] { not notation.begins_record(line) })
       and if lines_read().get(first - 1 + packed.size) is some(next) {
-        notation.begins_record(next)
+        notation.begins_record(next) and is_ended
       } else {
         last io.Reader.read_until returned none
       }
@@ -264,6 +276,7 @@ pub fn to_marc(
 
   claim if succeeds {
     result.converted == Tally.keep.calls.size
+      and result.skipped == Tally.skip.calls.size
       and result.converted + result.skipped == pack_record.calls.size
   }
 
@@ -282,6 +295,7 @@ pub fn to_marc(
     }
 
     invariant tally.converted == Tally.keep.calls.size
+      and tally.skipped == Tally.skip.calls.size
       and tally.converted + tally.skipped == pack_record.calls.size
 
     if notation.begins_record(line) and not lines.is_empty() {
@@ -321,6 +335,7 @@ fn pack_record(
   require lines.size > 0
   claim if succeeds {
     tally.converted == old tally.converted + Tally.keep.calls.size
+      and tally.skipped == old tally.skipped + Tally.skip.calls.size
       and tally.converted + tally.skipped == old tally.converted + old tally.skipped + 1
   }
 
@@ -337,6 +352,12 @@ fn pack_record(
         and tally.converted == old tally.converted
         and tally.skipped == old tally.skipped + 1
     }
+  }
+
+  // It goes to the output or the rejects, never both, and a reject has the bytes that it came with.
+  claim if succeeds { Tally.keep.calls.size + Tally.skip.calls.size == 1 }
+  claim before Tally.skip(_, original, _) {
+    original == lines.join([0x0a]) + if is_ended { [0x0a] } else { [] }
   }
 
   parsed = notation.parse(lines) catch unreadable {

@@ -36,13 +36,20 @@ type Stop =
   | nothing_converted
   | only_rejects
 
-// The only way that a file is changed is by one all-or-nothing save of the output and one of the
-// rejects, once the input has been checked against that same path.
+// The only way that a file is changed is by an all-or-nothing save of the output or the rejects,
+// once the input has been checked against that same path. The output is saved at most once.
 claim never uses files except [files.read, io.save_or_print, io.save_with]
 
 claim before io.save_or_print(saved, _) {
   open_input(target: saved) returned _ and io.save_or_print never called
 }
+
+// `save_or_print` calls this too, for the output.
+claim before io.save_with(saved, _, _) {
+  check_rejects(rejects: saved) returned _ or open_input(target: some(saved)) returned _
+}
+
+claim before check_rejects(_, source, target) { open_input(source, target) returned _ }
 
 const standard_input: Path = "/dev/stdin"
 const standard_output: Path = "/dev/stdout"
@@ -92,6 +99,12 @@ fn are_one_new_file(first: Path, second: Path) -> Bool {
 
 // Fails if saving the rejects would replace the input, the output or the reports.
 fn check_rejects(rejects: Path, source: Path?, target: Path?) {
+  claim if succeeds {
+    are_one_file(source else standard_input, rejects) returned false
+      and are_one_file(target else standard_output, rejects) returned false
+      and are_one_file(standard_error, rejects) returned false
+  }
+
   if are_one_file(source else standard_input, rejects) { fail Stop.rejects_replace("input") }
   if are_one_file(target else standard_output, rejects)
       or (target is some(output) and are_one_new_file(output, rejects)) {
@@ -133,6 +146,11 @@ fn run(command: Command) -> Tally {
 
     // These are saved first, so that the output is never replaced if they can't be.
     save_rejects(rejects, set_aside => {
+      // This save only goes ahead if the input had a record.
+      claim if succeeds {
+        convert.Tally.keep.calls.size + convert.Tally.skip.calls.size > 0
+      }
+
       tally = match command {
         :to_text(_) => convert.from_marc(edit input, :text, write, set_aside)
         :to_marc(_) => convert.to_marc(edit input, write, set_aside)
