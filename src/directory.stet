@@ -122,10 +122,27 @@ fn mark_shared(entries: [Entry]) -> List<Bool> {
   marks
 }
 
+pub spec fn follows_a_gap(entries: [Entry], entry: Entry) -> Bool {
+  entry.start > 0 and every other in entries { not other.covers(entry.start - 1) }
+}
+
 // Returns the first entry in the data that begins after bytes which no entry covers.
 pub fn first_after_gap(entries: [Entry]) -> Entry? {
+  claim if result is some(found) {
+    entries.has(found) and follows_a_gap(entries, found)
+  } else {
+    every entry in entries { not follows_a_gap(entries, entry) }
+  }
+
+  order = indexes_by_start(entries)
   var end = 0
-  for index in indexes_by_start(entries) {
+  for at, index in order {
+    invariant end >= 0 and every i in 0..at {
+      entries[order[i]].end() <= end and not follows_a_gap(entries, entries[order[i]])
+    }
+
+    invariant end == 0 or any i in 0..at { entries[order[i]].end() == end }
+
     if entries[index].start > end { return entries[index] }
     end = max(end, entries[index].end())
   }

@@ -2,7 +2,7 @@
 // fields are found by their terminators, and their bytes stay where they are.
 import ./directory { Entry, first_after_gap, overlapping }
 import ./iso2709 { entry_size, is_entry, is_padding }
-import ./layout { entry_at, is_stored_in, length_at, start_at }
+import ./layout { end_at, entry_at, is_stored_in, length_at, start_at }
 import ./record { Address, Record, Tag, escape, field_terminator, leader_size, record_terminator }
 
 // These are in the order that they're reported.
@@ -48,6 +48,20 @@ spec fn starts_rise(listing: [u8], count: Int) -> Bool {
   every i in 1..count { start_at(listing, i - 1) < start_at(listing, i) }
 }
 
+// True if every entry ends at its own terminator, and one begins after a byte that none covers.
+spec fn leaves_a_gap(listing: [u8], data: [u8], count: Int) -> Bool {
+  (every i in 0..count {
+    length_at(listing, i) > 0
+      and data.get(end_at(listing, i) - 1) == some(0x1e)
+      and every j in 0..i { end_at(listing, j) != end_at(listing, i) }
+  })
+    and any i in 0..count {
+      start_at(listing, i) > 0 and every j in 0..count {
+        not (start_at(listing, j) < start_at(listing, i) <= end_at(listing, j))
+      }
+    }
+}
+
 // `damaged` is one record, up to its terminator if it has one.
 pub fn rebuild(damaged: [u8]) -> Repaired {
   claim never panics
@@ -65,6 +79,14 @@ pub fn rebuild(damaged: [u8]) -> Repaired {
     after = result.bytes[24..24 + 12 * count]
     lists_every_piece(after, result.bytes[25 + 12 * count..result.bytes.size - 1], count)
       and (after == before or (starts_rise(before, count) and starts_rise(after, count)))
+  }
+
+  // Bytes that plainly belong to no field are never added to one.
+  claim if succeeds {
+    count = result.record.fields.size
+    before = damaged[24..24 + 12 * count]
+    result.bytes[24..24 + 12 * count] == before
+      or not leaves_a_gap(before, result.bytes[25 + 12 * count..result.bytes.size - 1], count)
   }
 
   // A part is said to have changed if it has, and only then.
@@ -149,6 +171,12 @@ fn is_piece(data: [u8], entry: Entry) -> Bool {
 // If every entry ends where it should, a late start may well be right too. The bytes before it then
 // belong to no field, and taking the whole piece would add them to one.
 fn check_for_gap(entries: [Entry], data: [u8]) {
+  claim every listing: List<u8> {
+    if every i in 0..entries.size { is_entry(listing, i, entries[i]) } {
+      fails == leaves_a_gap(listing, data, entries.size)
+    }
+  }
+
   if has_own_terminators(entries, data) and first_after_gap(entries) is some(entry) {
     fail Obstacle.after_gap(entry.tag)
   }
@@ -156,6 +184,12 @@ fn check_for_gap(entries: [Entry], data: [u8]) {
 
 // True if each entry's last byte is a field terminator, and no two have the same one.
 fn has_own_terminators(entries: [Entry], data: [u8]) -> Bool {
+  claim result == every i, entry in entries {
+    entry.length > 0
+      and data.get(entry.end() - 1) == some(0x1e)
+      and every j in 0..i { entries[j].end() != entry.end() }
+  }
+
   entries.all(entry => entry.length > 0 and data.get(entry.end() - 1) == some(field_terminator))
     and Set.of(entries.map(entry => entry.end())).size == entries.size
 }
