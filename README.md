@@ -23,12 +23,46 @@ reported on standard error and skipped, and the rest still convert:
 
 The exit code is 0 if every record converted, even with a warning, 1 if any was skipped or the input
 has none, and 2 for a wrong command or a file that can't be read or written. If no record converts,
-nothing is written, and the file after `-o` is left as it was, or isn't created.
+there's no output, and the file after `-o` is left as it was, or isn't created.
 
 **Write to a new name,** and check the result before you replace the original. The tool can't know
 that an earlier step in a pipe stopped halfway, or skipped a record. So
 `marc to-text a.mrc | sed … | marc to-marc -o a.mrc` replaces a.mrc with whatever records reach the
 last step, and can exit with 0.
+
+## Keeping the skipped records
+
+With `--rejects FILE`, each command writes the records that it skips to FILE, in order, exactly as
+they were read. Send that file back to the vendor, or mend it and run it through again:
+
+```console
+$ printf 'LEADER 00000nam#a2200000#i#4500\n245 10 $a %s\n\n' Emma 'Nana $12.99' Walden > new.txt
+$ out/marc to-marc new.txt -o new.mrc --rejects bad.txt
+marc: record 2, line 5: skipped: field 245 has a $ that isn't a label like ' $a ' in a data field (write {dollar} for a dollar sign)
+marc: skipped 1 of 3 records
+$ cat bad.txt
+LEADER 00000nam#a2200000#i#4500
+245 10 $a Nana $12.99
+
+$ sed 's/\$12/{dollar}12/' bad.txt > mended.txt
+$ out/marc to-marc mended.txt -o more.mrc --rejects bad.txt
+$ wc -c < bad.txt
+0
+```
+
+- In ISO 2709, a reject runs from the byte in its report through its record terminator. If it has
+  none, it runs to the next record or the end of the input. In text, it runs from its first line to
+  the next record or the end of the input, with its blank lines and line endings.
+- A record that's repaired, or only gets a warning, isn't a reject.
+- Each run replaces FILE, and leaves it empty if nothing was skipped. If every record was, FILE gets
+  them all, and nothing else is written. If the input has no records, FILE isn't touched.
+- FILE has to be a file of its own. If it's `-`, a pipe, the input, the output or standard error, or
+  it can't be written, the run fails with exit code 2, and the file after `-o` is left as it was.
+- After a run that fails with 2 or is stopped, don't rely on FILE. It's saved just before the
+  output, so it may be from this run or from the one before.
+
+Nothing is added between rejects. So one that has no terminator runs into the next, and if that has
+a damaged leader, the two count as one when FILE is read.
 
 ## Repairing a file
 
@@ -138,6 +172,8 @@ These are proved for every record that's repaired:
   its tags, and leader/05-08 and 17-19. Only padding is dropped from its end.
 - Each piece that ends with a field terminator is exactly one field. Either the directory is
   unchanged, or its starts rose before and still do.
+- Its directory isn't changed if every entry ended at its own field terminator, and one began after
+  bytes that none covered.
 - It's well-formed, so the reader accepts it. That's checked on every call, by running the reader.
 - Each of the six changes is listed if that part changed, and only then.
 
@@ -147,12 +183,16 @@ These are proved for a whole run, unless reading or writing a file fails:
   padding, and so does each line that isn't blank.
 - Each of those records is either converted, or reported on standard error and counted as skipped.
   The exit code is never 0 if one was skipped, or if none converted.
+- Each is passed on as output or as a reject, never both. An ISO 2709 reject is the very bytes that
+  went to that record. One in text is its lines as they were read, with an LF between each and the
+  next, and after the last if another record follows.
 - `repair` passes on a well-formed record as it is, with no message, and has a report for any other.
   `to-text` never repairs one.
 - In ISO 2709, a record that's refused never takes in a good one that follows it. In text, a record
   runs to the next LEADER line.
-- The only way that a file is changed by name is one save, after the check that it isn't the input.
-  That save is called off unless a record has converted.
+- The only way that a file is changed by name is a save of the output or the rejects, after the
+  check that it isn't the input. The output's one save is called off unless a record has converted,
+  and that of the rejects unless the input had a record.
 - The tool's own code never panics, short of running out of memory or a count passing 2^56.
 
 The proofs stop at the standard library's reader, its sort and its save. These are only tested:
@@ -161,6 +201,9 @@ The proofs stop at the standard library's reader, its sort and its save. These a
   output. Whole files make the round trip byte for byte: generated ones, 5,000 records that an
   independent writer packed, the largest records, and each character that a value can hold, at both
   of its ends.
+- That a reject reaches its file, with its terminator or the input's last LF if it had one, and that
+  the option changes nothing else but the last message of a run that skips every record. Generated
+  files and texts are run with and without it, and the rejects are compared byte for byte.
 - Text that has been edited: what an editor adds is ignored, a mistake is refused, and what's typed
   on one line changes no other field. A LEADER line that's joined to the line above is refused, and
   a line that wraps at the word LEADER doesn't cut its record short.
@@ -173,6 +216,7 @@ The proofs stop at the standard library's reader, its sort and its save. These a
 - That a damaged file of up to 99,999 bytes takes a few seconds at most. The slowest that's known
   has 4,000 leaders in one directory, and takes under two.
 - That the check finds an output or a standard error that's the input, through a link or a
-  redirection.
+  redirection. So too for rejects that are the input, the output or standard error.
 - That a save which is called off leaves the output file as it was, or doesn't create it.
-- That an output file is never left half written, on a simulated disk that fails or loses power.
+- That neither the output nor the rejects are ever left half written, on a simulated disk that fails
+  or loses power, and that the output isn't replaced if the rejects can't be saved.
