@@ -240,7 +240,6 @@ fn add_entry(edit listing: List<u8>, entry: Entry) {
   claim listing.size == old listing.size + 12 and is_entry(listing, index, entry)
   claim every i in 0..index { entry_at(listing, i) == entry_at(old listing, i) }
 
-  proof number_reads_back(entry.start, 5)
   listing.extend(entry.tag)
   listing.extend(entry.length.zero_pad(4))
   listing.extend(entry.start.zero_pad(5))
