@@ -1100,6 +1100,7 @@ test "the rejects and the output can't be one file, even a new one" with scenari
 }
 
 test "whatever fails, the output and the rejects are each the old file or the new" with scenarios {
+  set_time_limit(120s)
   with_tool(() => {
     write_file("in.mrc", packed("{emma}{walden.replace("4500", "45e0")}"))
     write_file("bad", "old")
