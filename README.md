@@ -170,22 +170,21 @@ These are proved for every record that's repaired:
 
 - From the end of its directory to the end of its last field, every byte stays where it was. So do
   its tags, and leader/05-08 and 17-19. Only padding is dropped from its end.
-- Each piece that ends with a field terminator is exactly one field. Either the directory is
-  unchanged, or its starts rose before and still do.
-- Its directory isn't changed if every entry ended at its own field terminator, and one began after
-  bytes that none covered.
+- Its fields are divided at its field terminators, and nowhere else. Its directory is only changed
+  if each entry started later than the one before, and they keep that order.
+- If every entry ended at its own field terminator, stray bytes before a field never join it.
 - It's well-formed, so the reader accepts it. That's checked on every call, by running the reader.
-- Each of the six changes is listed if that part changed, and only then.
+- Each of the six changes is noted if that part changed, and only then. Printing them in the report
+  is only tested.
 
 These are proved for a whole run, unless reading or writing a file fails:
 
 - Every command reads to the end. Each byte that's read goes to exactly one record, apart from
   padding, and so does each line that isn't blank.
-- Each of those records is either converted, or reported on standard error and counted as skipped.
-  The exit code is never 0 if one was skipped, or if none converted.
-- Each is passed on as output or as a reject, never both. An ISO 2709 reject is the very bytes that
-  went to that record. One in text is its lines as they were read, with an LF between each and the
-  next, and after the last if another record follows.
+- Each of those records is either counted as converted, or reported and counted as skipped, never
+  both. The exit code is never 0 if one was skipped, or if none converted.
+- A skipped record is handed over for the rejects with the very bytes, or lines, that were read for
+  it. Writing them to the file is only tested.
 - `repair` passes on a well-formed record as it is, with no message, and has a report for any other.
   `to-text` never repairs one.
 - In ISO 2709, a record that's refused never takes in a good one that follows it. In text, a record
@@ -195,18 +194,27 @@ These are proved for a whole run, unless reading or writing a file fails:
   and that of the rejects unless the input had a record.
 - The tool's own code never panics, short of running out of memory or a count passing 2^56.
 
-The proofs stop at the standard library's reader, its sort and its save. These are only tested:
+Those rules share two gaps, and REVIEWS.md has examples of each:
 
-- That the terminator which the reader drops is put back, and that a converted record reaches the
-  output. Whole files make the round trip byte for byte: generated ones, 5,000 records that an
+- They go by where the tool takes a record to begin and end, which can be wrong in damaged input.
+  Text that looks like a leader can split one record between the output and the rejects. A reject
+  whose leader begins with spaces loses them.
+- Nothing checks that a report arrives. If standard error can't be written, the reports are lost,
+  and a run that repaired records can still exit with 0.
+
+The proofs take the standard library's reader, its sort and its save on trust. These are only tested:
+
+- That each record is read with its terminator, and that the output gets the converted records and
+  nothing else. Whole files make the round trip byte for byte: generated ones, 5,000 records that an
   independent writer packed, the largest records, and each character that a value can hold, at both
   of its ends.
-- That a reject reaches its file, with its terminator or the input's last LF if it had one, and that
-  the option changes nothing else but the last message of a run that skips every record. Generated
-  files and texts are run with and without it, and the rejects are compared byte for byte.
+- That the file of rejects gets the skipped records, unchanged, and nothing else. So too that
+  `--rejects` changes no output or report, but for the last message of a run that skips every record.
+  Generated files and texts are run with and without it, and the rejects are compared byte for byte.
 - Text that has been edited: what an editor adds is ignored, a mistake is refused, and what's typed
   on one line changes no other field. A LEADER line that's joined to the line above is refused, and
-  a line that wraps at the word LEADER doesn't cut its record short.
+  a line that wraps at the word LEADER doesn't cut its record short. REVIEWS.md has a case where
+  each of those last two fails.
 - Which damaged records can be repaired, when entries stay, when leader/09 changes, the order of
   the changes, and the tags and id in a report. All but the id are compared with an independent
   model, on 30,000 drawn records and the largest ones.
