@@ -84,3 +84,74 @@ README.md or NOTES.md names each of these gaps. I tried each, and each could hur
    That's reported.
 
 Earlier tickets accepted 4, 6, 8 and 9 in the main, before there were rejects.
+
+## 2027-01-06, a second review, at 9b3a1e7
+The code hasn't changed, so all of the above stands. I looked where that review didn't.
+
+### What I tried
+- Each byte of a record cut at, dropped, replaced or given a neighbor: 15,000 runs of `repair` and
+  `to-marc`. Nothing panicked, and in ISO 2709 the good records on both sides always survived.
+- All three commands on files with a 4,096-byte block lost, zeroed or repeated, 1,000 of each.
+- `repair` on whole files that were normalized, recoded, wrapped, blocked or given length prefixes.
+- A round trip of 4.4 GB, which came back the same, with the right offset in its one report, in
+  13 MB of memory. Very long lines and records, whose time grew only in step with their size.
+- Non-blocking and byte-at-a-time streams, a terminal, a reset connection, signals, a limit on file
+  size, file modes, odd file names, mistyped options and malformed escapes.
+- I ran as root, so I couldn't try a file that the user may not read or write.
+
+### Bugs
+One, which is minor. I found no new bug in converting or repairing.
+
+1. **The input is deleted if it's the hidden file that a stopped run left for the same output.**
+   Ctrl-C leaves one too, and someone might try to salvage it. With `L` as above:
+
+       { yes "$L" | head -n 90000; sleep 3; } | timeout 2 marc to-marc -o k.mrc
+       marc to-marc .k.mrc.*.saving~ -o k.mrc    # the wrong command, by a slip
+
+   Right: the input is left alone, or the run is refused with exit code 2, by rule 7 of NOTES.md.
+   Seen: "nothing was written" and exit code 1, but the input is gone and there's no k.mrc.
+   `repair` deletes its input too, though it saves the whole records.
+
+### For the owner to decide
+Each of these follows the tickets or the notation, but gives wrong data with exit code 0. They're
+worst first. README.md names 1, 4, 6 and 7 at least in part, and NOTES.md and README.md don't warn
+of the others. The examples use these files:
+
+    printf "$L\n001 b%s\n245 10 \$a %s\n\n" 1 Emma 2 Nana 3 Walden > t.txt
+    marc to-marc t.txt -o t.mrc
+
+1. **`repair` can join two records across a lost block, and call that a repair.**
+
+       { head -c 52 t.mrc; tail -c 12 t.mrc; } | marc repair --rejects bad | marc to-text
+
+   b1 gets the title Walden, and there are no rejects. The report is `length, directory (245)`, as
+   for a record that was counted in characters, and nothing shows that b2 and b3 are gone. In a file
+   of 40 records of 14 to 22 fields, `repair` exited with 0 for 44 of 1,000 lost blocks and 29 of
+   1,000 zeroed ones. `to-text` reported a skip for every one.
+2. **`to-marc` takes raw NULs and Ctrl-Z as part of a value,** though `to-text` never writes them.
+
+       { head -c 53 t.txt; head -c 106 /dev/zero; tail -c 8 t.txt; } | marc to-marc | marc to-text
+
+   That's text with a zeroed stretch, as after a crash. It gives one record, whose title is Emma,
+   106 NULs and Walden, and no message. Of 1,000 zeroed blocks, 729 passed silently. A Ctrl-Z at the
+   end of the last line joins its field too. Should those bytes have to be written as escapes?
+3. **Two field lines that are joined become one field,** silently, which takes one key in an editor.
+   `100 1# $a Zola. 245 10 $a Nana` is a 100 with two `$a`s, and the record has no title.
+4. **One wrong digit can make `repair` swap two fields,** if they're stored out of order. Here the
+   245's start is 90000 for 00000, far outside the record, and the author becomes Nana:
+
+       printf '00068nam a2200049 i 4500100000900009245000990000\03610\037aNana\0361 \037aZola\036\035' |
+         marc repair | marc to-text
+
+5. MARC-8 that happens to be valid UTF-8 is marked as UTF-8, and reported as `encoding`. `©Østfold`,
+   which begins with C3 A2, becomes `âstfold` if the rest of its record is ASCII.
+6. A field that has lost text passes for whole. `head -c 106 t.txt | marc to-marc` silently writes
+   the title `Na`. `repair` keeps an `Emma` that has become `Ea`, with the same report as in 1.
+7. Gap 8 above takes in plain prose too. `Prices (in $) as of 1990.` gains a subfield `)`, and the
+   wrapped lines `the US` and `007 must save the world.` each become a field, all silently.
+
+Two smaller points are about reports:
+- If a record's fields overlap and its leader ends in `45e0`, neither `to-text` nor `repair` names
+  the tags. README.md allows that, but SPEC.md asks for them.
+- A heading above the first LEADER line counts as record 1, so each later number is one too high.
+  A test expects that, but NOTES.md says that only a LEADER line begins a record in the count.
