@@ -1131,3 +1131,30 @@ test "two commands that write the same rejects act as if one ran after the other
     )
   })
 }
+
+const nana = "00062nam a2200049 i 4500001000300000245000900003^b2^10|aNana^~"
+const nana_text = "LEADER 00000nam#a2200000#i#4500\n001 b2\n245 10 $a Nana\n\n"
+const swallowing_emma = "00123nam a2200049 i 4500001000300000245000900003^b1^10|aEmma^"
+const roomy_walden = "00066nam a2200049 i 4500001000300000245001100003^b3^10|aWalden^xx~"
+
+test "a record whose length takes in the next is skipped, and the next converts" with scenarios {
+  stderr = """
+    marc: record 1, byte 0: skipped: it has no record terminator; the leader gives its length as 123 bytes, but it has 61
+    marc: record 3, byte 123: warning: left out 2 bytes that no field covers
+    marc: skipped 1 of 3 records
+
+    """
+  with_tool(() => {
+    input = packed(swallowing_emma + nana + roomy_walden)
+    expect run_command("to-text --rejects bad", input: input)
+      == CommandResult { exit_code: 1, stdout: nana_text + walden_text, stderr }
+    expect read_file_bytes("bad") == packed(swallowing_emma)
+  })
+}
+
+test "repair parts a record from the one that its length takes in" with scenarios {
+  expect_repair(swallowing_emma + nana + roomy_walden, 0, emma + nana + roomy_walden, [
+    "record 1, byte 0: repaired (id b1): length, terminator",
+    "repaired 1 of 3 records",
+  ])
+}
