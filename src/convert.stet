@@ -159,6 +159,13 @@ fn unpack_record(
       and (Tally.keep called or Tally.skip(original: bytes[..result]) returned _)
   }
 
+  // A record that's accepted never has another one in the bytes after its fields.
+  claim if succeeds and iso2709.decode(bytes[..result]) returns decoded {
+    every at in 0..result {
+      not iso2709.has_record_after_fields(bytes[..result], decoded.record.fields.size, at)
+    }
+  }
+
   // A good record is taken whole, and a bad one never takes in a good one that follows it.
   claim if succeeds {
     if iso2709.decode(bytes) succeeds {

@@ -6,7 +6,7 @@ part proofs/iso2709
 import ./directory { Entry, FieldLength, overlapping, overrunning, past_the_end, sharing_a_byte }
 import ./directory { shares_a_byte }
 import ./layout { data_size, entry_at, fits, has_leader, is_leader, is_stored_in, length_at }
-import ./layout { end_at, lists_field, lists_fields, start_at }
+import ./layout { end_at, is_after_fields, lists_field, lists_fields, start_at }
 import ./record { Address, Field, Flaw, Leader, Record, Tag, parse_tag }
 import ./record { field_terminator, leader_size, record_terminator }
 
@@ -114,6 +114,16 @@ spec fn is_directory_of(bytes: [u8], entries: [Entry]) -> Bool {
     and bytes[12..17].parse_digits(10) == some(base)
     and bytes[base - 1] == 0x1e
     and every i in 0..entries.size { is_entry(bytes[24..base - 1], i, entries[i]) }
+}
+
+spec fn begins_with_directory(bytes: [u8]) -> Bool {
+  any listed: List<Entry> { is_directory_of(bytes, listed) }
+}
+
+// True if a leader and a directory begin at `at`, after all `count` fields of the record in
+// `bytes`.
+pub spec fn has_record_after_fields(bytes: [u8], count: Int, at: Int) -> Bool {
+  is_after_fields(bytes, count, at) and begins_with_directory(bytes[at..])
 }
 
 // The data ends at the record terminator, or where the record was cut short, before any padding.

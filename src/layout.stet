@@ -90,6 +90,13 @@ pub spec fn lists_field(listing: [u8], data: [u8], i: Int, field: Field) -> Bool
     and data[end - 1] == 0x1e
 }
 
+// True if byte `at` comes after the directory and every field, in a record that has `count` fields.
+pub spec fn is_after_fields(bytes: [u8], count: Int, at: Int) -> Bool {
+  base = 24 + 12 * count + 1
+  25 <= base <= at < bytes.size
+    and every i in 0..count { base + end_at(bytes[24..base - 1], i) <= at }
+}
+
 pub spec fn entry_at(listing: [u8], i: Int) -> [u8] {
   claim result.size == 12
 

@@ -1158,3 +1158,31 @@ test "repair parts a record from the one that its length takes in" with scenario
     "repaired 1 of 3 records",
   ])
 }
+
+// Each record but the last has lost its terminator, and may have padding in its place. The Bool is
+// true if its length takes in all the records after it.
+type RunTogether = List<(List<FieldPlan>, Filler?, Bool)> where it.size <= 5
+
+test "records that run together are all found, whatever their lengths say" (
+  open: RunTogether,
+  last: List<FieldPlan>,
+) with scenarios {
+  ending = iso2709.encode(planned_record(last))
+  var input = copy ending, repaired = copy ending
+  for (plans, filler, takes_in_the_rest) in open {
+    whole = iso2709.encode(planned_record(plans))
+    input = concat([whole[..whole.size - 1], filler?.text else "", input])
+    if takes_in_the_rest { input = overwritten(input, 0, input.size.zero_pad(5)) }
+    repaired = whole + repaired
+  }
+
+  with_tool(() => {
+    result = run_command("to-text --rejects bad", input: input)
+    expect result.stdout == notation.format(planned_record(last))
+    expect places_in(result.stderr).size == open.size
+    expect read_file_bytes("bad") == copy input[..input.size - ending.size]
+
+    expect places_in(run_command("repair -o out", input: input).stderr) == places_in(result.stderr)
+    expect read_file_bytes("out") == repaired
+  })
+}
