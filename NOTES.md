@@ -47,7 +47,10 @@ None.
   one that's cut by exactly the next one's size converts as one with it, if their last fields also
   line up. In a damaged record they begin another, so its report can blame sound fields, and a last
   field that quotes an empty record's leader adds that record to the output.
-- Bytes that no field covers are left out, with a warning, and their record converts. `repair`
+- A leader and directory after all of a record's fields begin another record, whatever the first
+  one's length says. The first has then lost its terminator, and is skipped or repaired. If its
+  length takes in the next and nothing else is wrong, a leader that its fields quote is still text.
+- Other bytes that no field covers are left out, with a warning, and their record converts. `repair`
   copies such a record as it is, with no warning.
 - Byte-order marks, line endings, spaces, NULs and Ctrl-Z around ISO 2709 records are ignored. That
   includes any at the end of a record that's cut short, so its report doesn't count them.

@@ -21,6 +21,10 @@ reported on standard error and skipped, and the rest still convert:
 
     marc: record 2, byte 94: skipped: fields overlap: 001 (start 0, length 4), 245 (start 3, length 20)
 
+A record that has lost its terminator is damaged, even if its length takes in the next record. That
+one is found by its leader and directory. If those are damaged too, it passes for bytes that no field
+covers, which `to-text` leaves out with a warning, and `repair` copies as they are.
+
 The exit code is 0 if every record converted, even with a warning, 1 if any was skipped or the input
 has none, and 2 for a wrong command or a file that can't be read or written. If no record converts,
 there's no output, and the file after `-o` is left as it was, or isn't created.

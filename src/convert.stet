@@ -166,10 +166,13 @@ fn unpack_record(
     }
   }
 
-  // A good record is taken whole, and a bad one never takes in a good one that follows it.
+  // A good record is taken whole, or up to the first record that begins after its fields. A bad one
+  // never takes in a good one that follows it.
   claim if succeeds {
-    if iso2709.decode(bytes) succeeds {
-      result == bytes.size
+    if iso2709.decode(bytes) returns decoded {
+      count = decoded.record.fields.size
+      (result == bytes.size or iso2709.has_record_after_fields(bytes, count, result))
+        and every at in 0..result { not iso2709.has_record_after_fields(bytes, count, at) }
     } else {
       every at in 1..result { iso2709.decode(bytes[at..]) fails }
     }
@@ -230,14 +233,18 @@ fn repair_record(
 fn decode_first(bytes: [u8], edit size: Size) -> iso2709.Decoded {
   // Many records may have run together, so all the rest is only tried if it could be one record.
   if not iso2709.has_stated_length(bytes) {
-    size = iso2709.find_next_leader(bytes) else bytes.size
+    size = iso2709.find_next_leader(bytes, 1) else bytes.size
     return iso2709.decode(bytes[..size])
   }
 
-  iso2709.decode(bytes) catch damaged {
-    size = iso2709.find_next_leader(bytes) else fail damaged
-    iso2709.decode(bytes[..size])
+  decoded = iso2709.decode(bytes) catch damaged {
+    size = iso2709.find_next_leader(bytes, 1) else fail damaged
+    return iso2709.decode(bytes[..size])
   }
+
+  // A length that takes in the next record makes that one look like unused bytes.
+  size = iso2709.find_next_leader(bytes, decoded.fields_end) else return decoded
+  iso2709.decode(bytes[..size])
 }
 
 spec fn lines_read() -> [[u8]] {

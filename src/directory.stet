@@ -19,6 +19,14 @@ pub fn Entry.overlaps(self, other: Entry) -> Bool {
   max(@start, other.start) < min(@end(), other.end())
 }
 
+// Returns where the last field in the data ends, or 0 if there are no fields.
+pub fn furthest_end(entries: [Entry]) -> Size {
+  claim every entry in entries { entry.end() <= result }
+  claim result == 0 or any entry in entries { entry.end() == result }
+
+  entries.max_by(entry => entry.end())?.end() else 0
+}
+
 pub spec fn past_the_end(entries: [Entry], data_size: Int) -> List<Entry> {
   entries.filter(entry => entry.start + entry.length > data_size)
 }

@@ -4,7 +4,7 @@
 part proofs/iso2709
 
 import ./directory { Entry, FieldLength, overlapping, overrunning, past_the_end, sharing_a_byte }
-import ./directory { shares_a_byte }
+import ./directory { furthest_end, shares_a_byte }
 import ./layout { data_size, entry_at, fits, has_leader, is_leader, is_stored_in, length_at }
 import ./layout { end_at, is_after_fields, lists_field, lists_fields, start_at }
 import ./record { Address, Field, Flaw, Leader, Record, Tag, parse_tag }
@@ -134,8 +134,9 @@ spec fn room_for_data(bytes: [u8], entry_count: Int) -> Int {
 
 fn damaged(problem: Problem) -> Damaged { Damaged { problems: [problem] } }
 
-// `unused_bytes` counts the data that belongs to no field.
-pub data Decoded { record: Record, unused_bytes: Int }
+// `unused_bytes` counts the data that belongs to no field. `fields_end` is the position of the
+// first byte that comes after the directory and all the fields.
+pub data Decoded { record: Record, unused_bytes: Int, fields_end: Size }
 
 // `bytes` is one record, up to its terminator if it has one.
 pub fn decode(bytes: [u8]) -> Decoded {
@@ -145,6 +146,12 @@ pub fn decode(bytes: [u8]) -> Decoded {
   claim if succeeds { is_stored_in(result.record, bytes) }
   claim every stored: Record {
     if is_stored_in(stored, bytes) { succeeds and result.record == stored }
+  }
+
+  claim if succeeds {
+    25 <= result.fields_end and every at in 0..bytes.size {
+      is_after_fields(bytes, result.record.fields.size, at) == (at >= result.fields_end)
+    }
   }
 
   // A failure names all the entries at fault, in order, and no others.
@@ -193,6 +200,7 @@ pub fn decode(bytes: [u8]) -> Decoded {
   Decoded {
     record: Record { leader: header.leader, fields },
     unused_bytes: data.size - entries.sum(entry => entry.length),
+    fields_end: header.base + furthest_end(entries),
   }
 }
 
@@ -401,12 +409,16 @@ pub fn has_stated_length(bytes: [u8]) -> Bool {
   bytes.slice(0, 5) is some(digits) and digits.parse_digits(10) == some(bytes.size)
 }
 
-// Returns the first position after 0 that has a leader and a whole directory.
-pub fn find_next_leader(bytes: [u8]) -> Size? {
-  claim if result is some(at) { 0 < at < bytes.size }
-  claim every at in 1..(result else bytes.size) { decode(bytes[at..]) fails }
+// Returns the first position, at or after `from`, that has a leader and a whole directory.
+pub fn find_next_leader(bytes: [u8], from: Size) -> Size? {
+  claim if result is some(at) {
+    from <= at < bytes.size and begins_with_directory(bytes[at..])
+  }
 
-  for at in 1..bytes.size - leader_size {
+  claim every at in from..(result else bytes.size) { not begins_with_directory(bytes[at..]) }
+  claim every at in from..(result else bytes.size) { decode(bytes[at..]) fails }
+
+  for at in from..bytes.size - leader_size {
     if bytes[at + 20..].starts_with("4500") and has_directory(bytes[at..]) { return at }
   }
 
@@ -414,6 +426,8 @@ pub fn find_next_leader(bytes: [u8]) -> Size? {
 }
 
 fn has_directory(bytes: [u8]) -> Bool {
+  claim result == begins_with_directory(bytes)
+
   _ = read_directory(bytes, read_header(bytes).base) catch _ { return false }
   true
 }

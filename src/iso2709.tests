@@ -28,12 +28,13 @@ test "a record can take 99,999 bytes, and no more" {
 }
 
 test "a record is read by its byte offsets" {
-  expect decode(packed_novel()) == Decoded { record: novel(), unused_bytes: 0 }
+  expect decode(packed_novel()) == Decoded { record: novel(), unused_bytes: 0, fields_end: 93 }
 }
 
 test "reading undoes writing" (plans: List<FieldPlan>) {
   original = planned_record(plans)
-  expect decode(encode(original)) == Decoded { record: original, unused_bytes: 0 }
+  bytes = encode(original)
+  expect decode(bytes) == Decoded { record: original, unused_bytes: 0, fields_end: bytes.size - 1 }
 }
 
 test "the largest record reads back" {
@@ -42,8 +43,8 @@ test "the largest record reads back" {
 
 test "fields come in the directory's order, wherever their data is" {
   bytes = packed("00059nam a2200049 i 4500001000200007003000400000^DLC^old1^~")
-  expect decode(bytes)
-    == Decoded { record: record_of([field("001", "1"), field("003", "DLC")]), unused_bytes: 3 }
+  record = record_of([field("001", "1"), field("003", "DLC")])
+  expect decode(bytes) == Decoded { record, unused_bytes: 3, fields_end: 58 }
 }
 
 // The novel's entries are at 24, 36 and 48, and its data is at 61.

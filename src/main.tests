@@ -1173,7 +1173,7 @@ test "records that run together are all found, whatever their lengths say" (
     whole = iso2709.encode(planned_record(plans))
     input = concat([whole[..whole.size - 1], filler?.text else "", input])
     if takes_in_the_rest { input = overwritten(input, 0, input.size.zero_pad(5)) }
-    repaired = whole + repaired
+    if not plans.is_empty() { repaired = whole + repaired }  // A repair needs an entry.
   }
 
   with_tool(() => {
@@ -1184,5 +1184,21 @@ test "records that run together are all found, whatever their lengths say" (
 
     expect places_in(run_command("repair -o out", input: input).stderr) == places_in(result.stderr)
     expect read_file_bytes("out") == repaired
+  })
+}
+
+test "a leader in or before a good record's last stored field begins no record" with scenarios {
+  (input, unused) = each(
+    ("00069nam a2200037 i 4500500002900000^  |a00026nam a2200025 i 4500^xx~", 2),
+    ("00084nam a2200049 i 4500500002900003001000300000^b1^  |a00026nam a2200025 i 4500^xx~", 2),
+    ("00066nam a2200037 i 4500001000300025^00026nam a2200025 i 4500^b1^~", 25),
+  )
+  with_tool(() => {
+    expect run_command("to-text -o out", input: packed(input)) == CommandResult {
+      stderr: "marc: record 1, byte 0: warning: left out {unused} bytes that no field covers\n",
+    }
+
+    expect run_command("repair -o out", input: packed(input)) == CommandResult {}
+    expect read_file_bytes("out") == packed(input)
   })
 }

@@ -85,6 +85,13 @@ for size in [LARGEST_RECORD, 20 * LARGEST_RECORD]:
         records = b"00026nam a2200025 i 4500\x1e" * (size // 50)
         expect_records_at(list(range(0, len(records), 25)), records + padding * (size // 2 // len(padding)))
 
+# Records whose lengths each take in all the rest. The last has a field that runs past its end.
+swallowed = b"00038nam a2200037 i 4500001000100000\x1e\x1d"
+count = (LARGEST_RECORD - len(swallowed)) // 25
+for _ in range(count):
+    swallowed = b"%05dnam a2200025 i 4500\x1e" % (25 + len(swallowed)) + swallowed
+expect_records_at(list(range(0, 25 * count + 1, 25)), swallowed)
+
 # A piece for each entry, so that repair has to match them. None is a field, and the first may be long.
 for first in [b"", b"x" * 9_998]:
     count = (LARGEST_RECORD - 26 - len(first)) // 13
