@@ -1202,3 +1202,19 @@ test "a leader in or before a good record's last stored field begins no record" 
     expect read_file_bytes("out") == packed(input)
   })
 }
+
+test "text that has become NULs doesn't merge two records" with scenarios {
+  input = [
+    "001 b1\n245 10 $a Emma{"\u{0}".repeat(8)}Walden",
+    "001 b4\n245 10 $a A\{U+0000}B\{U+001A}\tC",
+    "001 b5\n245 10 $a Nana\u{1a}",
+  ]
+    .map(fields => "LEADER 00000nam#a2200000#i#4500\n{fields}")
+    .join("\n\n")
+  with_tool(() => {
+    result = run_command("to-marc", input: input)
+    expect result.stdout.bytes
+      == packed("00064nam a2200049 i 4500001000300000245001100003^b4^10|aA\u{0}B\u{1a}\tC^~")
+    expect_reports(result, ["record 1, line 3", "record 3, line 11"], 1, 2)
+  })
+}
