@@ -1218,3 +1218,22 @@ test "text that has become NULs doesn't merge two records" with scenarios {
     expect_reports(result, ["record 1, line 3", "record 3, line 11"], 1, 2)
   })
 }
+
+test "whatever stretch of a text is wiped, that's reported, and only whole records are written" (
+  from: Size,
+  length: Size,
+  is_zeroed: Bool,
+) with scenarios {
+  text = (novel_text + nana_text + walden_text).into_bytes()
+  start = from % text.size
+  filler = if is_zeroed { "\u{0}" } else { "\u{1a}" }
+  input = overwritten(text, start, filler.repeat(1 + length % (text.size - start)))
+  with_tool(() => {
+    result = run_command("to-marc", input: input)
+    expect result.exit_code == 1
+    expect result.stderr.contains("line {1 + text[..start].count(byte => byte == '\n')}: skipped: ")
+
+    rest = result.stdout.bytes.replace(packed_novel(), "").replace(packed(nana), "")
+    expect rest.is_empty() or rest == packed(walden)
+  })
+}

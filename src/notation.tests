@@ -136,3 +136,12 @@ test "a value is written alone as it is on its line" (plans: List<FieldPlan>) {
     expect (text.lines()[index + 1].cut(' ').1 else "") == format_value(listed)
   }
 }
+
+test "any ASCII can be typed raw into a value, but for syntax, separators, NUL and Ctrl-Z" {
+  start = each("008 a", "500 ## $a a")
+  for number in 0..0x80 {
+    byte = u8(number)
+    expect mistakes_in(concat([leader_line, start, [byte], "b"])).is_empty()
+      == (byte is not '$' | '{' | '\n'..='\r' | 0x1d..=0x1f | 0 | 0x1a)
+  }
+}
