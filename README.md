@@ -125,6 +125,8 @@ A leader that begins with spaces can't be repaired, since they're taken for padd
   value, except at the end of a line.
 - `#` is a blank in the leader, control fields and indicators. In a subfield it's just `#`.
 - A field is all on one line, however long, so don't let an editor wrap it.
+- A raw NUL or Ctrl-Z is a mistake, since a crash can leave them in place of lost text. To keep one
+  in a value, write `{U+0000}` or `{U+001A}`.
 
 | Write | For |
 |-|-|

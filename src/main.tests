@@ -470,6 +470,10 @@ test "each kind of mistake is put in words" with scenarios {
       "{leader}001 a\r003 b",
       `line 2: skipped: the line has a line ending inside it that isn't LF or CR LF (to keep one in a value, write its number, as in {U+000D})`,
     ),
+    (
+      "{leader}001 a\u{0}",
+      `line 2: skipped: the line has a NUL or Ctrl-Z in it, so text may have been lost (to keep one in a value, write {U+0000} or {U+001A})`,
+    ),
     ("{leader}245 1", "line 2: skipped: field 245 doesn't begin with two indicators"),
     (
       "{leader}001 \u{1f}",

@@ -43,6 +43,7 @@ pub fn mistake(problem: notation.Problem) -> Text {
     :after_blank_line => "only a LEADER line can follow a blank line"
     :not_utf8 => "the line isn't valid UTF-8"
     :line_ending => `the line has a line ending inside it that isn't LF or CR LF (to keep one in a value, write its number, as in {U+000D})`
+    :raw_filler => `the line has a NUL or Ctrl-Z in it, so text may have been lost (to keep one in a value, write {U+0000} or {U+001A})`
     :no_tag => "a field has to begin with a tag of three letters or digits, and a space"
     :joined_leader(tag) => "field {tag} seems to have a LEADER line joined to its end (if that's part of the field, write its last 0 as \{U+0030})"
     :escape => `a { doesn't begin a known escape (write {lcub} for a brace)`

@@ -18,6 +18,8 @@ import ./record { Field, Flaw, Leader, Record, Tag, is_control, parse_tag, subfi
 // This is longer than a tag, so no field can be mistaken for a leader.
 const leader_word = "LEADER"
 
+const ctrl_z: u8 = 0x1a
+
 pub fn format(record: Record) -> Text {
   claim never panics
   claim result.bytes == with_line_feeds(lines_of(record))
@@ -95,6 +97,7 @@ pub type Problem =
   | after_blank_line
   | not_utf8
   | line_ending
+  | raw_filler
   | no_tag
   | joined_leader(Tag)
   | escape
@@ -282,6 +285,10 @@ fn parse_field(leader: Leader, line: [u8]) -> Field {
 
   text = line.utf8() else fail Problem.not_utf8
   if has_line_ending(text) { fail Problem.line_ending }
+
+  // A crash can leave these in place of any amount of text, even whole records.
+  if line.has(0) or line.has(ctrl_z) { fail Problem.raw_filler }
+
   (name, rest) = text.cut(' ')
   tag = parse_tag(name) else fail Problem.no_tag
   spelled = rest else ""
