@@ -1241,3 +1241,34 @@ test "whatever stretch of a text is wiped, that's reported, and only whole recor
     expect rest.is_empty() or rest == packed(walden)
   })
 }
+
+const daily =
+  "00085nam a2200049 i 4500001000300000500003200003^b5^  |aDAILY LEADER 10500 Main St.^~"
+
+const daily_text =
+  "LEADER 00000nam#a2200000#i#4500\n001 b5\n500 ## $a DAILY LEADER\{space}10500 Main St.\n"
+
+test "a joined LEADER line is refused, though it doesn't end with 4500" with scenarios {
+  joined = """
+    LEADER 00000nam#a2200000#i#4500
+    001 b1
+    245 10 $a EmmaLEADER 00000nam#a2200000#i#45e0
+    001 b2
+    245 10 $a Nana
+    """
+  with_tool(() => {
+    result = run_command("to-marc", input: "{joined}\n\n{daily_text}")
+    expect result.stdout.bytes == packed(daily)
+    expect_reports(result, ["record 1, line 3"], 1, 1)
+    expect result.stderr.contains(`{space}`)
+  })
+}
+
+test "to-text escapes the space between LEADER and five digits, but not four" with scenarios {
+  years = "00077nam a2200049 i 4500001000300000245002400003^b6^10|aLEADER 1984 to 1990^~"
+  years_text = "LEADER 00000nam#a2200000#i#4500\n001 b6\n245 10 $a LEADER 1984 to 1990\n"
+  with_tool(() => {
+    expect run_command("to-text", input: packed(daily + years))
+      == CommandResult { stdout: "{daily_text}\n{years_text}\n" }
+  })
+}
