@@ -3,9 +3,9 @@ import server/scenarios { CommandResult, check_all_or_nothing, check_concurrent,
 import server/scenarios { read_file_bytes, run_command, start_command, write_file }
 import ./iso2709
 import ./notation
-import ./record { Leader, Record }
+import ./record { Address, Leader, Record }
 import ./samples { FieldPlan, field, overwritten, packed, packed_novel, planned_record }
-import ./samples { Mark, Piece, record_of }
+import ./samples { Mark, Piece, record_of, spelled }
 
 const novel_text = """
   LEADER 00000nam#a2200000#i#4500
@@ -543,6 +543,21 @@ test "a LEADER line that has lost the line ending before it is reported" (
   })
 }
 
+test "a joined LEADER line is reported, whatever has become of it after its length" (
+  above: List<FieldPlan>,
+  gap: Gap,
+  length: Address,
+  rest: List<Piece>,
+) with scenarios {
+  first = notation.format(planned_record(above)).trim_end()
+  second = "LEADER {length.zero_pad(5)}{spelled(rest).replace("\n", "")}\n001 b2\n"
+  with_tool(() => {
+    result = run_command("to-marc -o out", input: first + gap.text + second + novel_text)
+    expect_reports(result, ["record 1, line {1 + above.size}"], 1, 1)
+    expect read_file_bytes("out") == packed_novel()
+  })
+}
+
 table Gap         | text: Str {
   nothing         | ""
   space           | " "
@@ -618,6 +633,12 @@ test "blanks typed as spaces at the end of a control field aren't lost silently"
   })
 }
 
+fn quotes_a_leader(value: Str) -> Bool {
+  value.split_text("LEADER ").list()[1..].any(rest => {
+    value.ends_with("4500") or (rest.size >= 5 and rest.bytes[..5].all(byte => byte.is_digit()))
+  })
+}
+
 test "a text with spaces for its blanks gives the same record, or says where it doesn't" (
   plans: List<FieldPlan>,
 ) with scenarios {
@@ -630,8 +651,13 @@ test "a text with spaces for its blanks gives the same record, or says where it 
   with_tool(() => {
     result = run_command("to-marc -o out", input: lines.join("\n"))
 
-    // A blank indicator at the end of a line is missed, so its record is refused.
-    is_refused = plans.any(plan => plan is :data(_, _, none, subfields) and subfields.is_empty())
+    // A blank indicator at the end of a line is missed, so its record is refused. So is one with a
+    // control field that now looks like a joined LEADER line.
+    is_refused = plans.any(plan => match plan {
+      :data(_, _, second, subfields) => second is none and subfields.is_empty()
+      :control(pieces) => quotes_a_leader(spelled(pieces).trim_chars(" "))
+    })
+
     expect result.exit_code == if is_refused { 1 } else { 0 }
     if is_refused { return }
 

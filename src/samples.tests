@@ -49,6 +49,8 @@ pub table Piece   | text: Str {
   line_feed       | "\n"
   carriage_return | "\r"
   next_record     | "\nLEADER "
+  leader_start    | "LEADER 10500"
+  leader_end      | "4500"
   null            | "\u{0}"
   accent          | "é"
   combining       | "e\u{301}"
