@@ -64,8 +64,11 @@ None.
   under that record's number, since only a LEADER line begins a record in the count.
 - A LEADER line begins with that word, and then has five digits or ends with `4500`. Anything else,
   such as a title that has wrapped at LEADERSHIP, is a mistake in the record above.
-- A field's line that has `LEADER ` in it and ends with `4500` is refused, since it's probably two
-  records that were joined. If a field really ends that way, its last 0 is written as `{U+0030}`.
+- A field's line is refused if it has `LEADER`, one space and five digits anywhere in it, since it's
+  probably two records that were joined. If a subfield really has that, the space is written as
+  `{space}`. In a control field it's a `#`, like any other blank.
+- So is a line that still has `LEADER ` in it and ends with `4500`. If a field really ends that way,
+  its last 0 is written as `{U+0030}`.
 - Text may have CR LF line endings and byte-order marks, and a space may be typed for a `#`, but not
   at the end of a line. Spaces at the end of a control field are left out, with a warning.
 - A lone CR, VT, FF, U+0085, U+2028 or U+2029 inside a field's line is refused, since an editor may

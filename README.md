@@ -133,12 +133,16 @@ A leader that begins with spaces can't be repaired, since they're taken for padd
 | `{dollar}` | `$`. A bare `$12.99` is refused, but `$5 each` is read as subfield 5. |
 | `{lcub}` | `{` |
 | `{hash}` | `#`, where that would mean a blank |
-| `{space}` | a space at either end of a value |
+| `{space}` | a space at either end of a value, or between `LEADER` and five digits |
 | `{U+200F}` | any character, by its number. Control characters and direction marks are shown this way. |
 
 Take care with LEADER lines, since nothing else begins a record:
 
 - If LEADER is misspelled, the record above is skipped too, and the two count as one.
+- A field's line is refused if it has `LEADER`, one space and five digits, or has `LEADER ` and ends
+  with `4500`. That's how `cat` joins two files if the first has no last line ending. The report says
+  what to write if a value really has that, as it may in text from an earlier version of `to-text`.
+  A joined LEADER line that's damaged at both ends isn't noticed.
 - Tags and indicators aren't checked against MARC 21's lists. So a record that has lost both its
   LEADER line and the blank line above it joins the one before, with no warning. In the same way, a
   wrapped line such as `345 p. $b ill.` becomes a field.

@@ -464,6 +464,10 @@ test "each kind of mistake is put in words" with scenarios {
     ("{leader}\n001 x", "line 3: skipped: only a LEADER line can follow a blank line"),
     (
       "{leader}001 x{leader}",
+      `line 2: skipped: field 001 seems to have a LEADER line joined to it (if that's part of the field, write the space after LEADER as {space})`,
+    ),
+    (
+      "{leader}001 xLEADER 0000nam#a2200000#i#4500",
       `line 2: skipped: field 001 seems to have a LEADER line joined to its end (if that's part of the field, write its last 0 as {U+0030})`,
     ),
     (

@@ -45,7 +45,8 @@ pub fn mistake(problem: notation.Problem) -> Text {
     :line_ending => `the line has a line ending inside it that isn't LF or CR LF (to keep one in a value, write its number, as in {U+000D})`
     :raw_filler => `the line has a NUL or Ctrl-Z in it, so text may have been lost (to keep one in a value, write {U+0000} or {U+001A})`
     :no_tag => "a field has to begin with a tag of three letters or digits, and a space"
-    :joined_leader(tag) => "field {tag} seems to have a LEADER line joined to its end (if that's part of the field, write its last 0 as \{U+0030})"
+    :joined_leader_start(tag) => "field {tag} seems to have a LEADER line joined to it (if that's part of the field, write the space after LEADER as \{space})"
+    :joined_leader_ending(tag) => "field {tag} seems to have a LEADER line joined to its end (if that's part of the field, write its last 0 as \{U+0030})"
     :escape => `a { doesn't begin a known escape (write {lcub} for a brace)`
     :stray_dollar(tag) => "field {tag} has a $ that isn't a label like ' $a ' in a data field (write \{dollar} for a dollar sign)"
     :raw_delimiter(tag) =>

@@ -11,7 +11,8 @@ part proofs/notation
 import ./escapes {
   add_escaped, escaped_is_tidy, escaped_reads_back, is_one_line, is_tidy, unescape, with_escapes,
 }
-import ./escapes { escaped_zero_reads_the_same, reads_back_before, without_escapes }
+import ./escapes { escaped_space_reads_the_same, escaped_zero_reads_the_same }
+import ./escapes { reads_back_before, without_escapes }
 import ./layout { is_subfield }
 import ./record { Field, Flaw, Leader, Record, Tag, is_control, parse_tag, subfield_delimiter }
 
@@ -37,9 +38,7 @@ pub fn format(record: Record) -> Text {
 
     out.add(field.tag)
     if not field.content.is_empty() { out.push(' ') }
-    start = out.size
-    add_content(edit out, field)
-    escape_leader_ending(edit out, start)
+    add_value(edit out, field)
     out.push('\n')
   }
 
@@ -50,9 +49,18 @@ pub fn format(record: Record) -> Text {
 // Returns a field's value as `format` writes it after the tag.
 pub fn format_value(field: Field) -> Text {
   var out = ""
-  add_content(edit out, field)
-  escape_leader_ending(edit out, 0)
+  add_value(edit out, field)
   out
+}
+
+// A field can quote a leader, but mustn't then look like two lines that were joined.
+fn add_value(edit out: Text, field: Field) {
+  claim out.bytes == (old out).bytes + value_text(field.content)
+
+  start = out.size
+  add_content(edit out, field)
+  escape_leader_spaces(edit out, start)
+  escape_leader_ending(edit out, start)
 }
 
 // A control field is all coded data. In a data field, that's just the indicators.
@@ -73,7 +81,21 @@ fn add_content(edit out: Text, field: Field) {
   }
 }
 
-// A field can quote a leader, but mustn't then look like two lines that were joined.
+fn escape_leader_spaces(edit out: Text, start: Size) {
+  require start <= out.size
+  claim out.bytes == (old out).bytes[..start] + without_leader_spaces((old out).bytes[start..])
+
+  var from: Size = start
+  while find_leader_space(out.bytes[from..]) is some(at) {
+    invariant from <= out.size
+    invariant out.bytes[..from] + without_leader_spaces(out.bytes[from..])
+      == (old out).bytes[..start] + without_leader_spaces((old out).bytes[start..])
+
+    out.replace_range(from + at, from + at + 1, `{space}`)
+    from += at + `{space}`.size
+  }
+}
+
 fn escape_leader_ending(edit out: Text, start: Size) {
   require start <= out.size
   claim out.bytes == (old out).bytes[..start] + unlike_a_leader((old out).bytes[start..])
@@ -84,7 +106,24 @@ fn escape_leader_ending(edit out: Text, start: Size) {
   }
 }
 
-// A record runs into the line above it if that has no line ending, as after `cat a.txt b.txt`.
+// A record runs into the line above it if that has no line ending, as after `cat a.txt b.txt`. This
+// finds the first space that has LEADER before it, and five digits after it.
+fn find_leader_space(text: [u8]) -> Size? {
+  claim if result is some(at) { is_leader_space(text, at) }
+  claim every at in 0..(result else text.size) { not is_leader_space(text, at) }
+
+  for at in leader_word.size..text.size - 5 {
+    if text[..at].ends_with(leader_word)
+        and text[at] == ' '
+        and text[at + 1..at + 6].all(byte => byte.is_digit()) {
+      return at
+    }
+  }
+
+  none
+}
+
+// A joined LEADER line whose length is mistyped still ends as a leader does.
 fn ends_like_a_leader(text: [u8]) -> Bool {
   claim result == has_leader_ending(text)
 
@@ -99,7 +138,8 @@ pub type Problem =
   | line_ending
   | raw_filler
   | no_tag
-  | joined_leader(Tag)
+  | joined_leader_start(Tag)
+  | joined_leader_ending(Tag)
   | escape
   | stray_dollar(Tag)
   | raw_delimiter(Tag)
@@ -279,8 +319,7 @@ fn parse_field(leader: Leader, line: [u8]) -> Field {
     if line == field_text(field) and leader.can_hold(field.content) { succeeds and result == field }
   } by {
     field_text_is_tidy(field)
-    content_reads_back(field)
-    ending_reads_back(content_text(field.content), field.content.bytes.parts(0x1f))
+    value_reads_back(field)
   }
 
   text = line.utf8() else fail Problem.not_utf8
@@ -292,7 +331,8 @@ fn parse_field(leader: Leader, line: [u8]) -> Field {
   (name, rest) = text.cut(' ')
   tag = parse_tag(name) else fail Problem.no_tag
   spelled = rest else ""
-  if ends_like_a_leader(spelled) { fail Problem.joined_leader(tag) }
+  if find_leader_space(spelled) is not none { fail Problem.joined_leader_start(tag) }
+  if ends_like_a_leader(spelled) { fail Problem.joined_leader_ending(tag) }
   content = parse_content(tag, spelled.split('$').list())
   Field(leader, tag, content) catch flaw { fail Problem.field(tag, flaw) }
 }

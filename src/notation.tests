@@ -29,8 +29,13 @@ test "blanks, empty values and symbols are spelled out" {
     (
       "886",
       "0 |bLEADER 00000nam#a2200000#i#4500",
-      `886 0# $b LEADER 00000nam#a2200000#i#450{U+0030}`,
+      `886 0# $b LEADER{space}00000nam#a2200000#i#4500`,
     ),
+    ("500", "  |aLEADER 4500", `500 ## $a LEADER 450{U+0030}`),
+    ("500", "  |aLEADER x|bLEADER 14500", `500 ## $a LEADER x $b LEADER{space}1450{U+0030}`),
+    ("500", "  |aLEADER 12345LEADER 123456", `500 ## $a LEADER{space}12345LEADER{space}123456`),
+    ("500", "  |aLEADER  12345 leader 12345", "500 ## $a LEADER  12345 leader 12345"),
+    ("008", "LEADER 12345", "008 LEADER#12345"),
     ("500", "$#|a|$|b", `500 {dollar}{hash} $a ${dollar} $b`),
   )
   original = record_of([field(tag, content)])

@@ -89,6 +89,17 @@ pub proof fn escaped_zero_reads_the_same(text: [u8], style: Style) {
   }
 }
 
+pub proof fn escaped_space_reads_the_same(head: [u8], tail: [u8], style: Style) {
+  decreases head.size
+
+  spec plain = without_escapes(head + [' '] + tail, style)
+  claim plain is none or without_escapes(head + `{space}`.bytes + tail, style) == plain
+
+  if head.cut('{').1 is some(opened) and opened.cut('}').1 is some(after) {
+    escaped_space_reads_the_same(after, tail, style)
+  }
+}
+
 // True if `text` has none of Unicode's line endings: LF, VT, FF, CR, U+0085, U+2028 and U+2029.
 pub spec fn is_one_line(text: [u8]) -> Bool {
   every at, byte in text {

@@ -16,12 +16,39 @@ spec fn unsized(leader: Leader) -> [u8] {
 }
 
 spec fn field_text(field: Field) -> [u8] {
-  field.tag.bytes
-    + if field.content.size == 0 {
-      []
-    } else {
-      [' '] + unlike_a_leader(content_text(field.content))
-    }
+  field.tag.bytes + if field.content.size == 0 { [] } else { [' '] + value_text(field.content) }
+}
+
+spec fn value_text(content: [u8]) -> [u8] {
+  unlike_a_leader(without_leader_spaces(content_text(content)))
+}
+
+spec fn is_leader_space(text: [u8], at: Int) -> Bool {
+  6 <= at < text.size - 5
+    and text[at - 6..at + 1] == "LEADER ".bytes
+    and every i in at + 1..at + 6 { text[i] is '0'..='9' }
+}
+
+spec fn has_leader_space(text: [u8]) -> Bool {
+  any at in 0..text.size { is_leader_space(text, at) }
+}
+
+// Returns `limit` if there's none before that.
+spec fn first_leader_space(text: [u8], limit: Int) -> Int {
+  claim 0 <= result <= max(limit, 0) and (result >= limit or is_leader_space(text, result))
+  claim every at in 0..result { not is_leader_space(text, at) }
+
+  if limit <= 0 { return 0 }
+  earlier = first_leader_space(text, limit - 1)
+  if is_leader_space(text, earlier) { earlier } else { limit }
+}
+
+spec fn without_leader_spaces(text: [u8]) -> [u8] {
+  decreases text.size
+
+  at = first_leader_space(text, text.size)
+  if at == text.size { return text }
+  text[..at] + `{space}`.bytes + without_leader_spaces(text[at + 1..])
 }
 
 spec fn has_leader_ending(text: [u8]) -> Bool {
@@ -99,7 +126,23 @@ proof fn field_text_is_tidy(field: Field) {
   prove every part in parts { is_utf8(part) }
   escaped_is_tidy(parts[0], :coded)
   labels_are_tidy(parts[1..])
-  ending_is_tidy(content_text(field.content))
+  spaces_are_tidy(content_text(field.content))
+  ending_is_tidy(without_leader_spaces(content_text(field.content)))
+}
+
+proof fn spaces_are_tidy(text: [u8]) {
+  require is_tidy(text)
+  decreases text.size
+  claim is_tidy(without_leader_spaces(text)) and without_leader_spaces(text).size >= text.size
+
+  at = first_leader_space(text, text.size)
+  if at < text.size {
+    prove text[at] == ' '
+    prove is_utf8(text[..at]) and is_one_line(text[..at])
+    spaces_are_tidy(text[at + 1..])
+    utf8_join(text[..at], `{space}`.bytes)
+    utf8_join(text[..at] + `{space}`.bytes, without_leader_spaces(text[at + 1..]))
+  }
 }
 
 proof fn ending_is_tidy(text: [u8]) {
@@ -155,6 +198,104 @@ proof fn content_reads_back(field: Field) {
 spec fn reads_as_parts(text: [u8], parts: [[u8]]) -> Bool {
   texts = text.parts('$')
   texts.size == parts.size and every i in 0..parts.size { reads_as_part(texts[i], parts, i) }
+}
+
+proof fn value_reads_back(field: Field) {
+  spec parts = field.content.bytes.parts(0x1f)
+  claim reads_as_parts(value_text(field.content), parts)
+  claim not has_leader_space(value_text(field.content))
+
+  text = content_text(field.content)
+  content_reads_back(field)
+  spaces_read_back([], text, parts)
+  ending_reads_back(without_leader_spaces(text), parts)
+  no_leader_space_is_left(text)
+  ending_adds_no_leader_space(without_leader_spaces(text))
+}
+
+proof fn no_leader_space_is_left(text: [u8]) {
+  decreases text.size
+  claim not has_leader_space(without_leader_spaces(text))
+
+  at = first_leader_space(text, text.size)
+  if at < text.size {
+    no_leader_space_is_left(text[at + 1..])
+    escape_adds_no_leader_space(text, at, `{space}`.bytes, without_leader_spaces(text[at + 1..]))
+  }
+}
+
+proof fn ending_adds_no_leader_space(text: [u8]) {
+  require not has_leader_space(text)
+  claim not has_leader_space(unlike_a_leader(text))
+
+  if has_leader_ending(text) {
+    escape_adds_no_leader_space(text, text.size - 1, `{U+0030}`.bytes, [])
+  }
+}
+
+// The start of a LEADER line has no braces, so it can't reach into an escape from either side.
+proof fn escape_adds_no_leader_space(text: [u8], cut: Int, escape: [u8], tail: [u8]) {
+  require 0 <= cut <= text.size, every at in 0..cut { not is_leader_space(text, at) }
+  require 2 <= escape.size <= 8, escape[0] == '{', escape[escape.size - 1] == '}'
+  require not has_leader_space(tail)
+
+  spec joined = text[..cut] + escape + tail
+  claim not has_leader_space(joined)
+
+  prove every at in 0..joined.size { not is_leader_space(joined, at) } by {
+    prove if at + 6 <= cut { is_leader_space(joined, at) == is_leader_space(text, at) }
+    prove if at - 6 >= cut + escape.size {
+      is_leader_space(joined, at) == is_leader_space(tail, at - cut - escape.size)
+    }
+  }
+}
+
+proof fn spaces_read_back(head: [u8], text: [u8], parts: [[u8]]) {
+  require reads_as_parts(head + text, parts)
+  decreases text.size
+  claim reads_as_parts(head + without_leader_spaces(text), parts)
+
+  at = first_leader_space(text, text.size)
+  if at < text.size {
+    (before, after) = (head + text[..at], text[at + 1..])
+    prove text[at] == ' '
+    prove head + text == before + [' '] + after
+    space_reads_back(before, after, parts)
+    spaces_read_back(before + `{space}`.bytes, after, parts)
+    prove head + without_leader_spaces(text)
+      == before + `{space}`.bytes + without_leader_spaces(after)
+  }
+}
+
+// A space that's before a digit isn't part of a label, so escaping it changes only its spelling.
+proof fn space_reads_back(head: [u8], tail: [u8], parts: [[u8]]) {
+  require reads_as_parts(head + [' '] + tail, parts), tail.first() is some('0'..='9')
+  claim reads_as_parts(head + `{space}`.bytes + tail, parts)
+
+  middle_part_joins(head, [' '], tail)
+  middle_part_joins(head, `{space}`.bytes, tail)
+  index = head.parts('$').size - 1
+  space_reads_as_part(head.parts('$')[index], tail.parts('$')[0], parts, index)
+}
+
+proof fn space_reads_as_part(head: [u8], tail: [u8], parts: [[u8]], i: Int) {
+  require reads_as_part(head + [' '] + tail, parts, i), tail.size > 0
+  claim reads_as_part(head + `{space}`.bytes + tail, parts, i)
+
+  trimmed = if i == parts.size - 1 { tail } else { tail[..tail.size - 1] }
+  escaped_space_reads_the_same(head, trimmed, if i == 0 { :coded } else { :prose })
+}
+
+proof fn middle_part_joins(head: [u8], middle: [u8], tail: [u8]) {
+  require not middle.has('$')
+  decreases head.size
+
+  spec before = head.parts('$')
+  spec after = tail.parts('$')
+  claim (head + middle + tail).parts('$')
+    == before[..before.size - 1] + [before[before.size - 1] + middle + after[0]] + after[1..]
+
+  if head.cut('$').1 is some(rest) { middle_part_joins(rest, middle, tail) }
 }
 
 // Escaping the last digit changes only the last part's spelling, and not what it says.
