@@ -1302,3 +1302,41 @@ test "to-text escapes the space between LEADER and five digits, but not four" wi
       == CommandResult { stdout: "{daily_text}\n{years_text}\n" }
   })
 }
+
+test "a note that wraps at something like a leader doesn't split its record" with scenarios {
+  wrapped = """
+    LEADER 00000nam#a2200000#i#4500
+    001 b1
+    500 ## $a Order from the CENTER FOR CREATIVE
+    LEADERSHIP, tel. 336-555-4500
+    650 #0 $a Management.
+
+    LEADER 00000nam#a2200000#i#4500
+    001 b2
+    500 ## $a Order from the DAILY
+    LEADER 10500 Main St.
+
+
+    """
+  with_tool(() => {
+    result = run_command("to-marc --rejects bad.txt", input: wrapped + walden_text)
+    expect result.stdout.bytes == packed(walden)
+    expect_reports(result, ["record 1, line 4", "record 2, line 10"], 1, 2)
+    expect read_file("bad.txt") == wrapped
+  })
+}
+
+test "a mistyped leader costs the record above, unless a blank line parts them" with scenarios {
+  (valid, mistyped) = ("LEADER 00000nam#a2200000#i#4500\n", "LEADER 00000nam#a2200000#i#450\n")
+  input = "{valid}001 b1\n245 10 $a Emma\n"
+    + "{valid}001 b2\n245 10 $a Nana\n\n"
+    + "{mistyped}001 b4\n245 10 $a Kim\n"
+    + "{valid}001 b3\n245 10 $a Walden\n"
+    + "{valid}001 b5\n245 10 $a She\n"
+    + "{mistyped}001 b6\n245 10 $a Ulysses\n"
+  with_tool(() => {
+    result = run_command("to-marc", input: input)
+    expect result.stdout.bytes == packed(emma + nana + walden)
+    expect_reports(result, ["record 3, line 8", "record 5, line 17"], 3, 2)
+  })
+}
