@@ -339,6 +339,8 @@ table Word   | text: Str {
   possessive | "LEADER'S"
   ordinary   | "GUIDE"
   years      | "1945-1950"
+  length     | "10500"
+  telephone  | "336-555-4500"
   subfield   | "$c Hugo"
 }
 
@@ -1339,4 +1341,21 @@ test "a mistyped leader costs the record above, unless a blank line parts them" 
     expect result.stdout.bytes == packed(emma + nana + walden)
     expect_reports(result, ["record 3, line 8", "record 5, line 17"], 3, 2)
   })
+}
+
+test "wherever a note wraps, its record is rejected whole" (words: List<Word>, is_spaced: Bool)
+    with scenarios {
+  head = "LEADER 00000nam#a2200000#i#4500\n500 ## $a"
+  note = words.map(word => " {word.text}").join("")
+  record = "{head}{note}\n650 #0 $a Management.\n{if is_spaced { "\n" } else { "" }}"
+  with_tool(
+    () => for at in head.size..head.size + note.size {
+      if record[at] != ' ' { continue }
+      wrapped = overwritten(record, at, "\n")
+      result =
+        run_command("to-marc --rejects bad", input: concat([nana_text, wrapped, walden_text]))
+      expect result.stdout.bytes == packed(nana + walden)
+      expect read_file_bytes("bad") == wrapped
+    }
+  )
 }
