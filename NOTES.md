@@ -25,6 +25,8 @@ None.
 12. Repair changes or skips no record without my being told.
 13. With `--rejects`, each record ends up in the output or the rejects, never both.
 14. A rejected record has exactly the bytes that it came with.
+15. A wrapped line never splits a record between the output and the rejects, unless it's a valid
+    LEADER line.
 
 ## Other rules
 - An input has no records if it's empty, or has only what's ignored around records. Its refusal has
@@ -64,6 +66,8 @@ None.
   under that record's number, since only a LEADER line begins a record in the count.
 - A LEADER line begins with that word, and then has five digits or ends with `4500`. Anything else,
   such as a title that has wrapped at LEADERSHIP, is a mistake in the record above.
+- After a blank line, any LEADER line begins a record. Directly below another line, only one that
+  `to-marc` accepts does. Any other is reported as part of the record above, which is skipped whole.
 - A field's line is refused if it has `LEADER`, one space and five digits anywhere in it, since it's
   probably two records that were joined. If a subfield really has that, the space is written as
   `{space}`. In a control field it's a `#`, like any other blank.

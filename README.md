@@ -139,6 +139,8 @@ A leader that begins with spaces can't be repaired, since they're taken for padd
 Take care with LEADER lines, since nothing else begins a record:
 
 - If LEADER is misspelled, the record above is skipped too, and the two count as one.
+- A mistyped leader costs the record above in the same way, unless there's a blank line between them.
+  Without one, it could be a line of that record which has wrapped, such as `LEADER 10500 Main St.`
 - A field's line is refused if it has `LEADER`, one space and five digits, or has `LEADER ` and ends
   with `4500`. That's how `cat` joins two files if the first has no last line ending. The report says
   what to write if a value really has that, as it may in text from an earlier version of `to-text`.

@@ -278,11 +278,11 @@ pub fn to_marc(
       and every pack_record(_, earlier, start, _, _, _) returned _ { start + earlier.size <= first }
   }
 
-  // It runs to the next LEADER line or the end of the input, so it's never cut short or merged.
+  // It runs to the next line that begins a record, or to the end of the input.
   claim before pack_record(_, packed, first, is_ended, _, _) {
-    (every line in packed[1..] { not notation.begins_record(line) })
+    (every at in 1..packed.size { not notation.begins_record(packed[at], packed[at - 1]) })
       and if lines_read().get(first - 1 + packed.size) is some(next) {
-        notation.begins_record(next) and is_ended
+        notation.begins_record(next, packed[packed.size - 1]) and is_ended
       } else {
         last io.Reader.read_until returned none
       }
@@ -299,7 +299,7 @@ pub fn to_marc(
   while read_line(edit input, edit has_line_feed) is some(line) {
     invariant first_line >= 1 and first_line - 1 + lines.size == lines_read().size
     invariant lines == lines_read()[first_line - 1..]
-    invariant every at in 1..lines.size { not notation.begins_record(lines[at]) }
+    invariant every at in 1..lines.size { not notation.begins_record(lines[at], lines[at - 1]) }
     invariant every at in 0..first_line - 1 {
       notation.is_blank(lines_read()[at]) or is_packed(at + 1)
     }
@@ -312,7 +312,7 @@ pub fn to_marc(
       and tally.skipped == Tally.skip.calls.size
       and tally.converted + tally.skipped == pack_record.calls.size
 
-    if notation.begins_record(line) and not lines.is_empty() {
+    if lines.last() is some(above) and notation.begins_record(line, above) {
       pack_record(edit tally, lines, first_line, true, write, set_aside)
       first_line = Size.of(first_line + lines.size) else panic("no input has 2^56 lines")
       lines.clear()

@@ -383,10 +383,11 @@ test "each record of a mistyped text is converted or reported" (typed: Typed) wi
   for index, (plans, slip, is_spaced) in typed {
     record = numbered_record(plans, index + 1)
     var own = notation.format(record).trim_end().lines().map(line => copy line)
-    if slip is :misspelled_leader and outcomes.size > 0 {
+    if index > 0
+        and (slip is :misspelled_leader or (slip is :short_leader and not typed[index - 1].2)) {
       // It's taken for more of the record above, which is refused with it. That one's size is then
       // never worked out.
-      lines.push("")
+      if slip is :misspelled_leader { lines.push("") }
       if typed[index - 1].1 is :too_long(_) { _ = places.pop() }
 
       outcomes[outcomes.size - 1] = none
@@ -464,6 +465,10 @@ test "each kind of mistake is put in words" with scenarios {
     (`LEADER {0}`, `line 1: skipped: a { doesn't begin a known escape (write {lcub} for a brace)`),
     ("LEADER ?", "line 1: skipped: the line isn't valid UTF-8"),
     ("{leader}\n001 x", "line 3: skipped: only a LEADER line can follow a blank line"),
+    (
+      "{leader}LEADER 00000",
+      "line 2: skipped: the line isn't a field or a valid LEADER line, so it's taken for part of the record above",
+    ),
     (
       "{leader}001 x{leader}",
       `line 2: skipped: field 001 seems to have a LEADER line joined to it (if that's part of the field, write the space after LEADER as {space})`,

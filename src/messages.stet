@@ -41,6 +41,8 @@ pub fn mistake(problem: notation.Problem) -> Text {
     :no_leader => "a record has to begin with LEADER, a space and its leader"
     :leader(flaw) => "the leader {flaw.message}"
     :after_blank_line => "only a LEADER line can follow a blank line"
+    :doubtful_leader =>
+      "the line isn't a field or a valid LEADER line, so it's taken for part of the record above"
     :not_utf8 => "the line isn't valid UTF-8"
     :line_ending => `the line has a line ending inside it that isn't LF or CR LF (to keep one in a value, write its number, as in {U+000D})`
     :raw_filler => `the line has a NUL or Ctrl-Z in it, so text may have been lost (to keep one in a value, write {U+0000} or {U+001A})`

@@ -134,6 +134,7 @@ pub type Problem =
   | no_leader
   | leader(Flaw)
   | after_blank_line
+  | doubtful_leader
   | not_utf8
   | line_ending
   | raw_filler
@@ -179,9 +180,20 @@ spec fn is_white_space(bytes: [u8]) -> Bool {
   every byte in bytes { byte is ' ' | '\t' | '\n' | '\r' | 0x0c }
 }
 
-// A value that has wrapped can begin with the word too, so one end of a leader has to follow it.
-// Either will do, so that a slip in a leader doesn't cost the record above.
-pub fn begins_record(line: [u8]) -> Bool {
+// A value that has wrapped can look like a mistyped LEADER line, but never has a blank line above
+// it. Taking it for one would cut its record in half.
+pub fn begins_record(line: [u8], above: [u8]) -> Bool {
+  claim result
+    == (is_leader_line(line) and (is_blank(above) or parse_leader(visible_part(line)) succeeds))
+
+  if not is_leader_line(line) { return false }
+  if is_blank(above) { return true }
+  _ = parse_leader(visible_part(line)) catch _ { return false }
+  true
+}
+
+// One end of a leader has to follow the word. Either will do, so that it can have a slip in it.
+fn is_leader_line(line: [u8]) -> Bool {
   spec text = unmarked(line).trim_end()
   claim result
     == (text.starts_with("LEADER")
@@ -221,7 +233,7 @@ pub fn parse(lines: [List<u8>]) -> Record {
   // A refusal has a reason, and names each line that could be the start of another record.
   claim if fails unreadable { not unreadable.mistakes.is_empty() }
   claim every line in 1..lines.size {
-    if is_blank(lines[line - 1]) and not is_blank(lines[line]) {
+    if is_leader_line(lines[line]) or (is_blank(lines[line - 1]) and not is_blank(lines[line])) {
       fails unreadable and unreadable.mistakes.any(mistake => mistake.line == line)
     }
   }
@@ -247,6 +259,7 @@ pub fn parse(lines: [List<u8>]) -> Record {
     }
 
     invariant every i in 1..line { is_blank(lines[i]) or not is_blank(lines[i - 1]) }
+    invariant every i in 1..line { not is_leader_line(lines[i]) }
     invariant if mistakes.is_empty() {
       fields.size < line and every i in 1..line {
         if fields.get(i - 1) is some(field) {
@@ -259,9 +272,9 @@ pub fn parse(lines: [List<u8>]) -> Record {
 
     if is_blank(lines[line]) { continue }
 
-    // Either the blank line is a slip, or the next record has lost its leader. A wrong guess would
-    // cut a record short or merge two.
-    if is_blank(lines[line - 1]) {
+    // Either this record has a slip, or the next one has lost its leader. A wrong guess would cut a
+    // record short or merge two.
+    if is_blank(lines[line - 1]) or is_leader_line(lines[line]) {
       add_lost_leaders(edit mistakes, lines)
       break
     }
@@ -276,11 +289,13 @@ pub fn parse(lines: [List<u8>]) -> Record {
   Record { leader, fields }
 }
 
-// Each line that follows a blank one may begin a record, so each gets a report of its own.
+// Each line that may have been meant to begin a record gets a report of its own.
 fn add_lost_leaders(edit mistakes: List<Mistake>, lines: [List<u8>]) {
   for line in 1..lines.size {
     if is_blank(lines[line - 1]) and not is_blank(lines[line]) {
       mistakes.push(Mistake { line, problem: :after_blank_line })
+    } else if is_leader_line(lines[line]) {
+      mistakes.push(Mistake { line, problem: :doubtful_leader })
     }
   }
 }
@@ -289,8 +304,11 @@ pub proof fn parsing_undoes_formatting(record: Record) {
   spec lines = format(record).bytes.line_list()
   claim parse(lines) == record
 
-  // No field can be taken for the start of another record.
-  claim every i, line in lines { begins_record(line) == (i == 0) }
+  // Its first line begins a record wherever it's put, and no field can be taken for another's
+  // start.
+  claim every above: List<u8> {
+    every i, line in lines { begins_record(line, above) == (i == 0) }
+  }
 
   lines_are_plain(record)
   splits_into_lines(lines_of(record))

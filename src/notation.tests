@@ -47,7 +47,7 @@ test "a record comes back from text intact and in order" (plans: List<FieldPlan>
   original = planned_record(plans)
   text = format(original)
   expect parsed(text) == original
-  expect text.lines().count(line => begins_record(line)) == 1
+  expect text.lines().count(line => begins_record(line, above: "")) == 1
 }
 
 // test/catalog.py tries every other character too.
@@ -117,6 +117,17 @@ test "every record that has lost its leader is reported, even below a bad one" {
     == [(0, :leader(:leader_length)), (3, :after_blank_line), (7, :after_blank_line)]
 }
 
+test "every mistyped LEADER line is reported, even below another" {
+  lost = "001 a\nLEADER 00000\n001 b\n\n001 c\nLEADER 4500\n"
+  below: List<(Size, Problem)> = [
+    (2, :doubtful_leader),
+    (5, :after_blank_line),
+    (6, :doubtful_leader),
+  ]
+  expect mistakes_in(leader_line + lost) == below
+  expect mistakes_in("LEADER 00000\n" + lost)[1..] == below
+}
+
 test "an accent can't be added to a MARC-8 record" {
   expect mistakes_in("LEADER 00000nam##2200000#i#4500\n500 ## $a é") == [(1, :field("500", :marc8))]
 }
@@ -126,10 +137,10 @@ test "a lone CR, or another odd line ending, doesn't merge two fields" {
   expect mistakes_in("{leader_line}245 10 $a Title{ending}100 1# $a Hugo") == [(1, :line_ending)]
 }
 
-test "a LEADER line with one slip after the word still begins a record" {
+test "a LEADER line with one slip after the word still begins a record below a blank one" {
   line = leader_line.trim_end()
   at = each(6..line.size)
-  expect begins_record(line[..at] + each("", "x", "  ") + line[at + each(0, 1)..])
+  expect begins_record(line[..at] + each("", "x", "  ") + line[at + each(0, 1)..], above: "")
 }
 
 test "a value is written alone as it is on its line" (plans: List<FieldPlan>) {
