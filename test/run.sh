@@ -108,6 +108,13 @@ for steps in "to-text edits/a.mrc | sed 's/Emma/Persuasion'" 'to-text mistyped.m
   done
 done
 
+# A repair isn't saved if its report is lost.
+printf '00062nam a2200049 i 45e0001000300000245000900003\036b1\03610\037aEmma\036\035' > v.mrc
+expect_exit 2 sh -c '"$PROGRAM" repair v.mrc -o fixed.mrc 2> /dev/full'
+[ ! -e fixed.mrc ]
+expect_exit 2 sh -c '"$PROGRAM" repair v.mrc -o fixed.mrc 2> fixed.mrc'
+echo 'marc: the output would replace the reports' | cmp - fixed.mrc
+
 expect_exit 2 "$PROGRAM" to-text missing
 expect_text err 'no such file or folder'
 
