@@ -151,6 +151,11 @@ fn run(command: Command) -> Tally {
         convert.Tally.keep.calls.size + convert.Tally.skip.calls.size > 0
       }
 
+      // Nor does it, or the output's, if any report or warning was lost.
+      claim if succeeds {
+        every Stderr.write returned outcome { outcome is :done }
+      }
+
       tally = match command {
         :to_text(_) => convert.from_marc(edit input, :text, write, set_aside)
         :to_marc(_) => convert.to_marc(edit input, write, set_aside)

@@ -115,6 +115,40 @@ expect_exit 2 sh -c '"$PROGRAM" repair v.mrc -o fixed.mrc 2> /dev/full'
 expect_exit 2 sh -c '"$PROGRAM" repair v.mrc -o fixed.mrc 2> fixed.mrc'
 echo 'marc: the output would replace the reports' | cmp - fixed.mrc
 
+# Nor is anything else, whichever kind of report or warning is lost, and however.
+printf '00044nam a2200037 i 4500001000200004\036old\0361\036\035' > unused.mrc
+{ cat in.txt; head -n 1 in.txt; echo '008 eng  '; } > trimmed.txt
+{ cat in.txt; head -n 1 in.txt; echo mistake; } > mistyped.txt
+{ cat in.txt; head -n 1 in.txt; printf '001 %09999d\n' 0; } > long.txt
+mkdir saved
+for run in 'repair v.mrc' 'repair given' 'to-text given' 'to-text unused.mrc' 'to-marc trimmed.txt' 'to-marc mistyped.txt' 'to-marc long.txt'; do
+  echo old | tee saved/bad > saved/out
+  for errors in '2> /dev/full' '2>&-' '2< expected'; do
+    expect_exit 2 sh -c "\"\$PROGRAM\" $run $errors"
+    expect_exit 2 sh -c "\"\$PROGRAM\" $run -o saved/out --rejects saved/bad $errors"
+    [ "$(cat saved/bad) $(cat saved/out) $(ls -A saved | wc -l)" = 'old old 2' ]
+  done
+
+  for output in err here/err; do
+    expect_exit 2 "$PROGRAM" $run -o $output --rejects saved/bad
+    [ "$(cat err) $(cat saved/bad)" = 'marc: the output would replace the reports old' ]
+  done
+
+  # Reports can still be thrown away, or share a stream with the output.
+  usual_code=0
+  "$PROGRAM" $run > usual.out 2> usual.err || usual_code=$?
+  expect_exit $usual_code sh -c "\"\$PROGRAM\" $run -o saved/out 2> /dev/null"
+  cmp usual.out saved/out
+  expect_exit $usual_code sh -c "\"\$PROGRAM\" $run -o /dev/null 2> /dev/null"
+  expect_exit $usual_code sh -c "\"\$PROGRAM\" $run 2>&1"
+  [ "$(wc -c < out)" = "$(cat usual.out usual.err | wc -c)" ]
+  "$PROGRAM" $run 2>&1 | cmp - out
+done
+
+# A run that has nothing to report loses nothing.
+expect_exit 0 sh -c '"$PROGRAM" repair in.mrc -o saved/out 2> /dev/full'
+cmp in.mrc saved/out
+
 expect_exit 2 "$PROGRAM" to-text missing
 expect_text err 'no such file or folder'
 
