@@ -34,6 +34,11 @@ None.
 - An output that's the same file as the input is refused, with exit code 2, even if the shell
   redirects it. But after `> input` the shell has already emptied the file, and a pipe hides it.
   If standard error is the input, the refusal has no message.
+- If a record's report or warning can't be written, the run stops there with exit code 2, and saves
+  neither file. That includes a closed standard error. The counts at the end come after the saves, so
+  losing only those changes nothing.
+- An ordinary file after `-o` that's also standard error is refused with exit code 2, even if it's
+  named as /dev/stdout. The refusal is written to it.
 - A file of rejects that's also the input, the output or standard error is refused, with exit code
   2, even if it doesn't exist yet. So is a pipe, or any device but /dev/null.
 - The rejects are saved just before the output. So a run that can't save them leaves the file after

@@ -29,6 +29,11 @@ The exit code is 0 if every record converted, even with a warning, 1 if any was 
 has none, and 2 for a wrong command or a file that can't be read or written. If no record converts,
 there's no output, and the file after `-o` is left as it was, or isn't created.
 
+If a record's report or warning can't be written, as with a log on a full disk, the run fails with 2,
+and the files after `-o` and `--rejects` are left as they were. An ordinary file after `-o` can't be
+standard error too. But the tool can't know that `2> /dev/null` or a pipe's reader threw a report
+away, or that `> a.mrc 2> a.mrc` wrote over it.
+
 **Write to a new name,** and check the result before you replace the original. The tool can't know
 that an earlier step in a pipe stopped halfway, or skipped a record. So
 `marc to-text a.mrc | sed … | marc to-marc -o a.mrc` replaces a.mrc with whatever records reach the

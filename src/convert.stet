@@ -25,9 +25,12 @@ pub data Tally { converted: Size = 0, repaired: Size = 0, skipped: Size = 0 }
 
 pub fn Tally.total(self) -> Int { @converted + @skipped }
 
-// `place` is a line or a byte of the input, in the record that's about to be counted.
+// `place` is a line or a byte of the input, in the record that's about to be counted. Unlike
+// `io.print_error`, this fails if the report is lost.
 fn Tally.report(self, place: Str, message: Str) {
-  io.print_error("marc: record {@total() + 1}, {place}: {message}")
+  if Stderr.write("marc: record {@total() + 1}, {place}: {message}\n") is :failed(reason) {
+    fail io.Error { path: "standard error", reason }
+  }
 }
 
 fn Tally.keep(edit self, converted: [u8], write: fn([u8]) fails io.Error) {
@@ -130,22 +133,21 @@ fn unpack_record(
       and if iso2709.decode(bytes[..result]) returns decoded {
         (match goal {
           :text => Tally.keep(converted: notation.format(decoded.record).bytes) returned _
-          :repair =>
-            Tally.keep(converted: bytes[..result]) returned _ and io.print_error never called
+          :repair => Tally.keep(converted: bytes[..result]) returned _ and Stderr.write never called
         })
           and Tally.keep.calls.size == 1
           and tally.converted == old tally.converted + 1
           and tally.repaired == old tally.repaired
           and tally.skipped == old tally.skipped
       } else if goal is :repair and repair.rebuild(bytes[..result]) returns repaired {
-        io.print_error called
+        Stderr.write returned :done
           and Tally.keep(converted: repaired.bytes) returned _
           and Tally.keep.calls.size == 1
           and tally.converted == old tally.converted + 1
           and tally.repaired == old tally.repaired + 1
           and tally.skipped == old tally.skipped
       } else {
-        io.print_error called
+        Stderr.write returned :done
           and Tally.keep never called
           and tally.converted == old tally.converted
           and tally.repaired == old tally.repaired
@@ -361,7 +363,7 @@ fn pack_record(
         and tally.converted == old tally.converted + 1
         and tally.skipped == old tally.skipped
     } else {
-      io.print_error called
+      Stderr.write returned :done
         and Tally.keep never called
         and tally.converted == old tally.converted
         and tally.skipped == old tally.skipped + 1

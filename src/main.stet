@@ -31,6 +31,7 @@ const could_not_run: u8 = 2
 type Stop =
   | output_is_input
   | errors_go_to_input
+  | errors_go_to_output
   | rejects_replace(Text)
   | no_records
   | nothing_converted
@@ -62,11 +63,12 @@ fn are_one_file(source: Path, target: Path) -> Bool {
 }
 
 // Fails if the input is the output or standard error, even through a link or as in `< a.mrc` or
-// `>> a.mrc`.
+// `>> a.mrc`. So too if saving the output would replace the reports.
 fn open_input(source: Path?, target: Path?) -> io.Reader {
   claim if succeeds {
     are_one_file(source else standard_input, target else standard_output) returned false
       and are_one_file(source else standard_input, standard_error) returned false
+      and if target is some(output) { are_one_file(standard_error, output) returned false }
   }
 
   if are_one_file(source else standard_input, standard_error) { fail Stop.errors_go_to_input }
@@ -75,6 +77,7 @@ fn open_input(source: Path?, target: Path?) -> io.Reader {
   }
 
   output = target else return io.reader_or_stdin(source)
+  if are_one_file(standard_error, output) { fail Stop.errors_go_to_output }
   if source is some(path) {
     if io.is_same_file(path, output) { fail Stop.output_is_input }
     return io.reader(path)
@@ -185,6 +188,8 @@ fn main() -> u8 {
     return match e {
       Stop(:output_is_input) => io.report(could_not_run, "marc: the output would replace the input")
       Stop(:errors_go_to_input) => could_not_run  // A message would go there too.
+      Stop(:errors_go_to_output) =>
+        io.report(could_not_run, "marc: the output would replace the reports")
       Stop(:rejects_replace(other)) =>
         io.report(could_not_run, "marc: the rejects would replace the {other}")
       Stop(:no_records) =>
