@@ -1364,3 +1364,17 @@ test "wherever a note wraps, its record is rejected whole" (words: List<Word>, i
     }
   )
 }
+
+test "the hidden file that a stopped run left isn't deleted when it's the input" with scenarios {
+  hidden = ".k.mrc.e097f2805e1806f0.saving~"
+  unfinished = packed("{emma}00062nam a2200049 i 4500001000")
+  command = each("to-text", "to-marc", "repair")
+  saved = each("output", "rejects")
+  stderr = "marc: saving the {saved} would delete the input, so save to another name\n"
+  with_tool(() => {
+    write_file(hidden, unfinished)
+    result = run_command("{command} {hidden} --{saved} k.mrc")
+    expect read_file_bytes(hidden) == unfinished and read_file_bytes("k.mrc") is none
+    expect result == CommandResult { exit_code: 2, stderr }
+  })
+}
