@@ -1,0 +1,82 @@
+#!/usr/bin/env python3
+"""Stops the built program, $PROGRAM, as it saves, and gives it what's left behind as its input.
+Nothing here knows how those files are named, since the standard library chooses that."""
+import os
+import subprocess
+import time
+from pathlib import Path
+
+PROGRAM = os.environ["PROGRAM"]
+EMMA = b"00062nam a2200049 i 4500001000300000245000900003\x1eb1\x1e10\x1faEmma\x1e\x1d"
+
+
+def files():
+    return {path: path.read_bytes() for path in Path().rglob("*") if path.is_file()}
+
+
+def left_by_stopped_runs(target):
+    """Two runs that save at once leave different files."""
+    before, runs = files().keys(), []
+    try:
+        for count in [1, 2]:
+            runs.append(subprocess.Popen([PROGRAM, "repair", "-o", target], stdin=subprocess.PIPE))
+            deadline = time.monotonic() + 30
+            while len(files().keys() - before) < count:
+                assert time.monotonic() < deadline, f"no save of {target!r} began"
+                time.sleep(0.01)
+    finally:
+        for process in runs:
+            process.kill()
+            process.wait()
+    return sorted(files().keys() - before)
+
+
+def run(*arguments, redirected=os.devnull, mode="rb"):
+    with open(redirected, mode) as stdin:
+        return subprocess.run([PROGRAM, *arguments], stdin=stdin, capture_output=True, timeout=50)
+
+
+os.mkdir("folder")
+os.mkdir("elsewhere")
+os.symlink("folder", "folder.link")
+os.symlink("folder/real.mrc", "file.link")
+Path("existing.mrc").write_bytes(b"old")
+TARGETS = ["k.mrc", "existing.mrc", ".k", "folder/k.mrc", "folder.link/j.mrc", "file.link", "a" + "書" * 80, os.fsdecode(b"\xff" * 240)]
+
+for target in TARGETS:
+    for left in left_by_stopped_runs(target):
+        left.write_bytes(EMMA + EMMA[:30])
+        os.symlink(left, "input.link")
+
+        # However the input is given, and whichever file is saved, no file changes.
+        before = files()
+        for option in ["-o", "--rejects"]:
+            for result in [
+                run("to-marc", left, option, target),
+                run("repair", left.absolute(), option, f"elsewhere/../{target}"),
+                run("to-text", "input.link", option, os.path.abspath(target)),
+                run("repair", option, target, redirected=left),
+                run("repair", "-", option, target, redirected=left, mode="r+b"),
+                run("repair", left, option, target, "--rejects" if option == "-o" else "-o", "other"),
+            ]:
+                assert files() == before, result
+                assert result.returncode == 2 and b"would delete the input" in result.stderr, result
+
+        # It can be salvaged to another folder or another name, even one that's nearly the same.
+        real = Path(target).resolve()
+        for salvaged in [Path("elsewhere", real.name), real.with_name(real.name[:1] + "x"), real.with_name("k")]:
+            result = run("repair", left, "-o", salvaged)
+            assert result.returncode == 1 and salvaged.read_bytes() == EMMA, result
+            assert len(result.stderr.splitlines()) == 2, result
+            salvaged.unlink()
+            assert files() == before
+
+        os.remove("input.link")
+
+# An input needn't have a name any longer, as a shell's here-document doesn't.
+with open("removed", "w+b", buffering=0) as removed:
+    removed.write(EMMA)
+    removed.seek(0)
+    os.remove("removed")
+    subprocess.run([PROGRAM, "repair", "-o", "k.mrc"], stdin=removed, check=True)
+assert Path("k.mrc").read_bytes() == EMMA
