@@ -13,8 +13,8 @@ None.
    commands never repair anything.
 5. One bad record doesn't cost me the good ones, and no record is dropped without my being told.
 6. Nothing that I type into a field can break the structure of the file that's written.
-7. My input file is never overwritten, and an output file or a file of rejects is never left half
-   written.
+7. My input file is never changed or deleted, and an output file or a file of rejects is never left
+   half written.
 8. A conversion that yields no record never creates, empties or replaces the file after `-o`, and
    never exits with 0.
 9. A damaged file no larger than one record may be, 99,999 bytes, is dealt with in a few seconds at
@@ -34,6 +34,8 @@ None.
 - An output that's the same file as the input is refused, with exit code 2, even if the shell
   redirects it. But after `> input` the shell has already emptied the file, and a pipe hides it.
   If standard error is the input, the refusal has no message.
+- An input that's the hidden file of a save to the output or the rejects is refused with exit code 2,
+  even through a link or `<`. It's known by its folder and by the first 200 bytes of the name in it.
 - If a record's report or warning can't be written, the run stops there with exit code 2, and saves
   neither file. That includes a closed standard error. The counts at the end come after the saves, so
   losing only those changes nothing.

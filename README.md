@@ -39,6 +39,14 @@ that an earlier step in a pipe stopped halfway, or skipped a record. So
 `marc to-text a.mrc | sed … | marc to-marc -o a.mrc` replaces a.mrc with whatever records reach the
 last step, and can exit with 0.
 
+A run that's stopped can leave a hidden file, such as `.k.mrc.e097f2805e1806f0.saving~`, beside its
+output or its rejects. The next run that saves k.mrc deletes it, so salvage it to another name first:
+`marc repair .k.mrc.*.saving~ -o salvaged.mrc`. A run that would delete its own input in that way is
+refused with exit code 2, and changes no file. But the tool has to be able to look up the input's
+name, and to see that it's in the same folder. Through a pipe it can't, so
+`cat .k.mrc.*.saving~ | marc repair -o k.mrc` still deletes the hidden file. So does a run that
+reaches that folder through two different mounts.
+
 ## Keeping the skipped records
 
 With `--rejects FILE`, each command writes the records that it skips to FILE, in order, exactly as

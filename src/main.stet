@@ -4,6 +4,7 @@ import cli
 import file_details
 import io
 import ./convert { Tally }
+import ./hidden_files { is_left_by_save }
 
 // Converts MARC 21 records between ISO 2709 files and editable text, and repairs damaged ones.
 data Options { command: Command }
@@ -33,6 +34,7 @@ type Stop =
   | errors_go_to_input
   | errors_go_to_output
   | rejects_replace(Text)
+  | save_deletes_input(Text)
   | no_records
   | nothing_converted
   | only_rejects
@@ -63,12 +65,16 @@ fn are_one_file(source: Path, target: Path) -> Bool {
 }
 
 // Fails if the input is the output or standard error, even through a link or as in `< a.mrc` or
-// `>> a.mrc`. So too if saving the output would replace the reports.
+// `>> a.mrc`. So too if saving the output would replace the reports, or delete the input.
 fn open_input(source: Path?, target: Path?) -> io.Reader {
   claim if succeeds {
     are_one_file(source else standard_input, target else standard_output) returned false
       and are_one_file(source else standard_input, standard_error) returned false
-      and if target is some(output) { are_one_file(standard_error, output) returned false }
+  }
+
+  claim if succeeds and target is some(output) {
+    are_one_file(standard_error, output) returned false
+      and is_left_by_save(source else standard_input, output) returned false
   }
 
   if are_one_file(source else standard_input, standard_error) { fail Stop.errors_go_to_input }
@@ -78,6 +84,7 @@ fn open_input(source: Path?, target: Path?) -> io.Reader {
 
   output = target else return io.reader_or_stdin(source)
   if are_one_file(standard_error, output) { fail Stop.errors_go_to_output }
+  if is_left_by_save(source else standard_input, output) { fail Stop.save_deletes_input("output") }
   if source is some(path) {
     if io.is_same_file(path, output) { fail Stop.output_is_input }
     return io.reader(path)
@@ -100,12 +107,14 @@ fn are_one_new_file(first: Path, second: Path) -> Bool {
   io.is_within(one, other) and io.is_within(other, one)
 }
 
-// Fails if saving the rejects would replace the input, the output or the reports.
+// Fails if saving the rejects would replace the input, the output or the reports, or delete the
+// input.
 fn check_rejects(rejects: Path, source: Path?, target: Path?) {
   claim if succeeds {
     are_one_file(source else standard_input, rejects) returned false
       and are_one_file(target else standard_output, rejects) returned false
       and are_one_file(standard_error, rejects) returned false
+      and is_left_by_save(source else standard_input, rejects) returned false
   }
 
   if are_one_file(source else standard_input, rejects) { fail Stop.rejects_replace("input") }
@@ -115,6 +124,9 @@ fn check_rejects(rejects: Path, source: Path?, target: Path?) {
   }
 
   if are_one_file(standard_error, rejects) { fail Stop.rejects_replace("reports") }
+  if is_left_by_save(source else standard_input, rejects) {
+    fail Stop.save_deletes_input("rejects")
+  }
 }
 
 // Like `io.save_with`, but with no path the rejects are dropped.
@@ -192,6 +204,10 @@ fn main() -> u8 {
         io.report(could_not_run, "marc: the output would replace the reports")
       Stop(:rejects_replace(other)) =>
         io.report(could_not_run, "marc: the rejects would replace the {other}")
+      Stop(:save_deletes_input(saved)) => io.report(
+        could_not_run,
+        "marc: saving the {saved} would delete the input, so save to another name",
+      )
       Stop(:no_records) =>
         io.report(not_converted, "marc: the input has no records, so nothing was written")
       Stop(:nothing_converted) =>

@@ -2,6 +2,7 @@
 """Stops the built program, $PROGRAM, as it saves, and gives it what's left behind as its input.
 Nothing here knows how those files are named, since the standard library chooses that."""
 import os
+import shutil
 import subprocess
 import time
 from pathlib import Path
@@ -80,3 +81,14 @@ with open("removed", "w+b", buffering=0) as removed:
     os.remove("removed")
     subprocess.run([PROGRAM, "repair", "-o", "k.mrc"], stdin=removed, check=True)
 assert Path("k.mrc").read_bytes() == EMMA
+
+# Nor need its name be one that the tool can look up.
+top = os.getcwd()
+for _ in range(25):
+    os.mkdir("d" * 200)
+    os.chdir("d" * 200)
+Path("deep.mrc").write_bytes(EMMA)
+assert run("repair", "-o", Path(top, "shallow.mrc"), redirected="deep.mrc").returncode == 0
+assert Path(top, "shallow.mrc").read_bytes() == EMMA
+os.chdir(top)
+shutil.rmtree("d" * 200)
