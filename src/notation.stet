@@ -112,7 +112,8 @@ fn find_leader_space(text: [u8]) -> Size? {
   claim if result is some(at) { is_leader_space(text, at) }
   claim every at in 0..(result else text.size) { not is_leader_space(text, at) }
 
-  for at in leader_word.size..text.size - 5 {
+  first_word = try text.find_bytes(leader_word)  // Few lines have it, and this is much quicker.
+  for at in first_word + leader_word.size..text.size - 5 {
     if text[..at].ends_with(leader_word)
         and text[at] == ' '
         and text[at + 1..at + 6].all(byte => byte.is_digit()) {
