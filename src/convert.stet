@@ -33,6 +33,10 @@ fn Tally.report(self, place: Str, message: Str) {
   }
 }
 
+pub spec fn no_report_is_lost() -> Bool {
+  every Stderr.write returned outcome { outcome is :done }
+}
+
 fn Tally.keep(edit self, converted: [u8], write: fn([u8]) fails io.Error) {
   write(converted)
   @converted += 1
@@ -69,6 +73,7 @@ pub fn from_marc(
       and result.converted + result.skipped == unpack_record.calls.size
   }
 
+  claim if succeeds { no_report_is_lost() }
   claim before unpack_record(_, _, _, passed, _, _) { passed == goal }
 
   var tally = Tally {}
@@ -108,6 +113,8 @@ fn unpack_chunk(
       and tally.converted + tally.skipped
         == old tally.converted + old tally.skipped + unpack_record.calls.size
   }
+
+  claim if succeeds { no_report_is_lost() }
 
   var at = iso2709.padding_size(bytes)
   while at < bytes.size {
@@ -295,6 +302,8 @@ pub fn to_marc(
       and result.skipped == Tally.skip.calls.size
       and result.converted + result.skipped == pack_record.calls.size
   }
+
+  claim if succeeds { no_report_is_lost() }
 
   var tally = Tally {}, lines = List<List<u8>>(), first_line: Size = 1
   var has_line_feed = true

@@ -167,9 +167,7 @@ fn run(command: Command) -> Tally {
       }
 
       // Nor does it, or the output's, if any report or warning was lost.
-      claim if succeeds {
-        every Stderr.write returned outcome { outcome is :done }
-      }
+      claim if succeeds { convert.no_report_is_lost() }
 
       tally = match command {
         :to_text(_) => convert.from_marc(edit input, :text, write, set_aside)

@@ -112,8 +112,14 @@ fn find_leader_space(text: [u8]) -> Size? {
   claim if result is some(at) { is_leader_space(text, at) }
   claim every at in 0..(result else text.size) { not is_leader_space(text, at) }
 
+  prove every at in 0..text.size {
+    if is_leader_space(text, at) { appears_at(text, leader_word, at - 6) }
+  }
+
   first_word = try text.find_bytes(leader_word)  // Few lines have it, and this is much quicker.
   for at in first_word + leader_word.size..text.size - 5 {
+    invariant every earlier in 0..at { not is_leader_space(text, earlier) }
+
     if text[..at].ends_with(leader_word)
         and text[at] == ' '
         and text[at + 1..at + 6].all(byte => byte.is_digit()) {
@@ -245,6 +251,16 @@ pub fn parse(lines: [List<u8>]) -> Record {
     lines_are_plain(record)
   }
 
+  prove every record: Record {
+    if lines == lines_of(record) {
+      every line in 1..lines.size { not is_leader_line(lines[line]) }
+    }
+  } by {
+    lines_are_plain(record)
+    prove every field in record.fields { field_text(field).get(3) is none | some(' ') }
+    prove every line in 1..lines.size { unmarked(lines[line]).get(3) is none | some(' ') }
+  }
+
   leader = parse_leader(visible_part(lines[0])) catch problem {
     var mistakes: List<Mistake> = [Mistake { line: 0, problem }]
     add_lost_leaders(edit mistakes, lines)
@@ -334,6 +350,7 @@ fn parse_leader(line: [u8]) -> Leader {
 
 fn parse_field(leader: Leader, line: [u8]) -> Field {
   claim if succeeds { is_one_line(line) }
+  claim if line.has(0) or line.has(0x1a) or has_leader_space(line) { fails }
   claim every field: Field {
     if line == field_text(field) and leader.can_hold(field.content) { succeeds and result == field }
   } by {
@@ -350,6 +367,12 @@ fn parse_field(leader: Leader, line: [u8]) -> Field {
   (name, rest) = text.cut(' ')
   tag = parse_tag(name) else fail Problem.no_tag
   spelled = rest else ""
+  prove every at in 0..line.size {
+    is_leader_space(line, at) == is_leader_space(spelled, at - 4)
+  } by {
+    tag_has_no_leader_space(line, spelled, at)
+  }
+
   if find_leader_space(spelled) is not none { fail Problem.joined_leader_start(tag) }
   if ends_like_a_leader(spelled) { fail Problem.joined_leader_ending(tag) }
   content = parse_content(tag, spelled.split('$').list())

@@ -213,6 +213,12 @@ proof fn value_reads_back(field: Field) {
   ending_adds_no_leader_space(without_leader_spaces(text))
 }
 
+// A tag is too short to be the word LEADER, so only what follows it has to be searched.
+proof fn tag_has_no_leader_space(line: [u8], value: [u8], at: Int) {
+  require if line.size > 3 { line[3] == ' ' and value == line[4..] } else { value.size == 0 }
+  claim is_leader_space(line, at) == is_leader_space(value, at - 4)
+}
+
 proof fn no_leader_space_is_left(text: [u8]) {
   decreases text.size
   claim not has_leader_space(without_leader_spaces(text))
