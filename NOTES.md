@@ -28,6 +28,17 @@ None.
 15. A wrapped line never splits a record between the output and the rejects, unless it's a valid
     LEADER line.
 
+The owner has accepted these limits to them. README.md and REVIEWS.md have examples.
+- Rule 4: the tags are only named if the leader and the directory can be read.
+- Rules 5 and 12: records that damage has joined can count as one, with one report. Text that's
+  still valid gets none. In text, a bad start to a record can cost the good one above, as can
+  anything else after a blank line, even a Ctrl-Z.
+- Rule 7: the tool has to be able to tell which file the input is, and through a pipe it can't.
+- Rule 10: repair moves no byte, but damage that it can't see can put text under the wrong tag, in the
+  wrong field or in the wrong record.
+- Rules 13 and 14: a damaged ISO 2709 record that quotes a leader can be split there, and a leader
+  that begins with spaces loses them.
+
 ## Other rules
 - An input has no records if it's empty, or has only what's ignored around records. Its refusal has
   a different message from a run that skips every record, and those with exit code 2 come first.
@@ -47,8 +58,9 @@ None.
   `-o` as it was, and one that fails any earlier leaves both.
 - A reject that has no record terminator keeps the padding after it. A reject in text keeps any
   byte-order mark on its first line, even at the start of the input.
-- A record ends at its first record terminator, whatever its leader says. If the leader gives
-  another length, the record is skipped. A stray terminator makes two pieces, and each is reported.
+- A record never goes past its first record terminator, whatever its leader says. If the leader
+  gives another length, the record is skipped. A stray terminator makes two pieces, and each is
+  reported.
 - A damaged record ends early if another leader and directory begin inside it, since it may have
   lost its terminator. If the next record has no directory to find, the two share one report.
   `repair` looks no harder, so it repairs the two as one if their pieces suit the first's entries.
@@ -70,7 +82,10 @@ None.
   text.
 - In text, a blank line that's followed by anything but a LEADER line refuses the record above it
   too, since guessing could cut a record short or merge two. Each such line is reported, but
-  under that record's number, since only a LEADER line begins a record in the count.
+  under that record's number, since it begins no record in the count. Text above the first LEADER
+  line, such as a heading, does count, as record 1.
+- Below a leader that's refused, or a line that may have been meant to begin a record, only other such
+  lines are reported. Any other mistakes there show once that one is mended.
 - A LEADER line begins with that word, and then has five digits or ends with `4500`. Anything else,
   such as a title that has wrapped at LEADERSHIP, is a mistake in the record above.
 - After a blank line, any LEADER line begins a record. Directly below another line, only one that
@@ -81,7 +96,8 @@ None.
 - So is a line that still has `LEADER ` in it and ends with `4500`. If a field really ends that way,
   its last 0 is written as `{U+0030}`.
 - Text may have CR LF line endings and byte-order marks, and a space may be typed for a `#`, but not
-  at the end of a line. Spaces at the end of a control field are left out, with a warning.
+  at the end of a line. Spaces at the end of a control field are left out, with a warning. There's
+  no warning if other white space, such as a tab or an extra CR, comes last before the line ending.
 - A lone CR, VT, FF, U+0085, U+2028 or U+2029 inside a field's line is refused, since an editor may
   show it as two lines.
 - Under a leader that says MARC-8, plain ASCII converts with the leader unchanged. An escape byte

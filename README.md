@@ -77,9 +77,13 @@ $ wc -c < bad.txt
   it can't be written, the run fails with exit code 2, and the file after `-o` is left as it was.
 - After a run that fails with 2 or is stopped, don't rely on FILE. It's saved just before the
   output, so it may be from this run or from the one before.
+- The tool can't see through a pipe, so don't let two steps of one use FILE. One step can replace
+  another's rejects, and `sed … bad.txt | marc to-marc --rejects bad.txt` can empty bad.txt even if
+  its output is then lost.
 
 Nothing is added between rejects. So one that has no terminator runs into the next, and if that has
-a damaged leader, the two count as one when FILE is read.
+a damaged leader, the two count as one when FILE is read. `repair` usually skips them, but it can
+merge them into one record, so it's safer to repair the original file.
 
 ## Repairing a file
 
@@ -121,13 +125,18 @@ report, then `; not repaired: ` and the reason.
 terminators, so it can't know:
 
 - That text was lost from inside a field. The field is kept as it is now.
-- That rising starts are in the wrong order. Each tag then gets another field's text.
+- That a lost or zeroed block has joined the start of one record to the end of another. If the
+  number of fields is right, that's repaired as one record, and nothing shows that others are gone.
+- That rising starts are in the wrong order, as after one wrong digit in a record whose fields are
+  stored out of order. Each tag then gets another field's text.
+- That one field terminator was lost and a stray one added. Text then moves between fields.
 - That some bytes before a field belonged to none, unless every entry ends at its own field
   terminator. If they all do, the record is skipped. If not, the bytes become part of the field.
 - That a record which was cut short has run into one with a damaged leader. The two count as one,
   which is skipped unless its fields happen to suit the first one's directory.
 
-A leader that begins with spaces can't be repaired, since they're taken for padding.
+A leader that begins with spaces can't be repaired, since they're taken for padding. MARC-8 that
+happens to be valid UTF-8 is marked as UTF-8, so look over an `encoding` repair too.
 
 ## The notation
 
@@ -140,10 +149,12 @@ A leader that begins with spaces can't be repaired, since they're taken for padd
 - A field is all on one line, however long, so don't let an editor wrap it.
 - A raw NUL or Ctrl-Z is a mistake, since a crash can leave them in place of lost text. To keep one
   in a value, write `{U+0000}` or `{U+001A}`.
+- Other lost text isn't noticed if what's left is valid. Two field lines that are joined can become
+  one field, and a file that's cut short can give a record that's cut short, with no warning.
 
 | Write | For |
 |-|-|
-| `{dollar}` | `$`. A bare `$12.99` is refused, but `$5 each` is read as subfield 5. |
+| `{dollar}` | `$`. A bare `$12.99` is refused, but `$5 each` is read as subfield 5, and `(in $) as of` as subfield `)`. |
 | `{lcub}` | `{` |
 | `{hash}` | `#`, where that would mean a blank |
 | `{space}` | a space at either end of a value, or between `LEADER` and five digits |
@@ -151,7 +162,7 @@ A leader that begins with spaces can't be repaired, since they're taken for padd
 
 Take care with LEADER lines, since nothing else begins a record:
 
-- If LEADER is misspelled, the record above is skipped too, and the two count as one.
+- If LEADER is misspelled or indented, the record above is skipped too, and the two count as one.
 - A mistyped leader costs the record above in the same way, unless there's a blank line between them.
   Without one, it could be a line of that record which has wrapped, such as `LEADER 10500 Main St.`
 - A field's line is refused if it has `LEADER`, one space and five digits, or has `LEADER ` and ends
@@ -188,8 +199,9 @@ for every record:
   entries that overlap or run past the end, and no others. If not, it names none. Finding where a
   damaged record ends is only tested, and can go wrong if a field quotes another record.
 - In text that's accepted, each line below the leader is blank or becomes the next field, and has no
-  other kind of line ending inside it. If a record goes on after a blank line, each line where it
-  does is named as a mistake.
+  other kind of line ending inside it, no raw NUL or Ctrl-Z, and no `LEADER` with a space and five
+  digits. If a record goes on after a blank line, each line where it does is named as a mistake. So
+  is each mistyped LEADER line inside it.
 
 These are proved for every record that's repaired:
 
@@ -212,20 +224,21 @@ These are proved for a whole run, unless reading or writing a file fails:
   it. Writing them to the file is only tested.
 - `repair` passes on a well-formed record as it is, with no message, and has a report for any other.
   `to-text` never repairs one.
-- In ISO 2709, a record that's refused never takes in a good one that follows it. In text, a record
-  runs to the next LEADER line.
+- In ISO 2709, a record that's refused never takes in a good one that follows it, and one that the
+  reader accepts has no valid leader and directory after its fields.
+- In text, a record runs to the next LEADER line that's valid or follows a blank line. So no other
+  line, such as one that has wrapped, ever splits it.
 - The only way that a file is changed by name is a save of the output or the rejects, after the
   check that it isn't the input. The output's one save is called off unless a record has converted,
   and that of the rejects unless the input had a record.
 - The tool's own code never panics, short of running out of memory or a count passing 2^56.
 
-Those rules share two gaps, and REVIEWS.md has examples of each:
+It's also proved that if the write of a report or a warning fails, so does the conversion, before
+either file is saved. That the exit code is then 2 is only tested.
 
-- They go by where the tool takes a record to begin and end, which can be wrong in damaged input.
-  Text that looks like a leader can split one record between the output and the rejects. A reject
-  whose leader begins with spaces loses them.
-- Nothing checks that a report arrives. If standard error can't be written, the reports are lost,
-  and a run that repaired records can still exit with 0.
+Those rules go by where the tool takes a record to begin and end, which can be wrong in damaged
+input. In ISO 2709, a field that quotes a leader can split a damaged record between the output and
+the rejects, and a reject whose leader begins with spaces loses them. REVIEWS.md has examples.
 
 The proofs take the standard library's reader, its sort and its save on trust. These are only tested:
 
@@ -238,8 +251,7 @@ The proofs take the standard library's reader, its sort and its save on trust. T
   Generated files and texts are run with and without it, and the rejects are compared byte for byte.
 - Text that has been edited: what an editor adds is ignored, a mistake is refused, and what's typed
   on one line changes no other field. A LEADER line that's joined to the line above is refused, and
-  a line that wraps at the word LEADER doesn't cut its record short. REVIEWS.md has a case where
-  each of those last two fails.
+  so is a record with a stretch of NULs in it. A wrapped record reaches the rejects whole.
 - Which damaged records can be repaired, when entries stay, when leader/09 changes, the order of
   the changes, and the tags and id in a report. All but the id are compared with an independent
   model, on 30,000 drawn records and the largest ones.
@@ -249,7 +261,8 @@ The proofs take the standard library's reader, its sort and its save on trust. T
 - That a damaged file of up to 99,999 bytes takes a few seconds at most. The slowest that's known
   has 4,000 leaders in one directory, and takes under two.
 - That the check finds an output or a standard error that's the input, through a link or a
-  redirection. So too for rejects that are the input, the output or standard error.
+  redirection. So too for an output that's standard error, for rejects that are the input, the
+  output or standard error, and for an input that a stopped save left. That test kills real runs.
 - That a save which is called off leaves the output file as it was, or doesn't create it.
 - That neither the output nor the rejects are ever left half written, on a simulated disk that fails
   or loses power, and that the output isn't replaced if the rejects can't be saved.
