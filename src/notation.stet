@@ -87,7 +87,6 @@ fn escape_leader_spaces(edit out: Text, start: Size) {
 
   var from: Size = start
   while find_leader_space(out.bytes[from..]) is some(at) {
-    invariant from <= out.size
     invariant out.bytes[..from] + without_leader_spaces(out.bytes[from..])
       == (old out).bytes[..start] + without_leader_spaces((old out).bytes[start..])
 
@@ -118,8 +117,6 @@ fn find_leader_space(text: [u8]) -> Size? {
 
   first_word = try text.find_bytes(leader_word)  // Few lines have it, and this is much quicker.
   for at in first_word + leader_word.size..text.size - 5 {
-    invariant every earlier in 0..at { not is_leader_space(text, earlier) }
-
     if text[..at].ends_with(leader_word)
         and text[at] == ' '
         and text[at + 1..at + 6].all(byte => byte.is_digit()) {

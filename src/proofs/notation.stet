@@ -137,11 +137,8 @@ proof fn spaces_are_tidy(text: [u8]) {
 
   at = first_leader_space(text, text.size)
   if at < text.size {
-    prove text[at] == ' '
-    prove is_utf8(text[..at]) and is_one_line(text[..at])
     spaces_are_tidy(text[at + 1..])
     utf8_join(text[..at], `{space}`.bytes)
-    utf8_join(text[..at] + `{space}`.bytes, without_leader_spaces(text[at + 1..]))
   }
 }
 
@@ -210,7 +207,6 @@ proof fn value_reads_back(field: Field) {
   spaces_read_back([], text, parts)
   ending_reads_back(without_leader_spaces(text), parts)
   no_leader_space_is_left(text)
-  ending_adds_no_leader_space(without_leader_spaces(text))
 }
 
 // A tag is too short to be the word LEADER, so only what follows it has to be searched.
@@ -230,15 +226,6 @@ proof fn no_leader_space_is_left(text: [u8]) {
   }
 }
 
-proof fn ending_adds_no_leader_space(text: [u8]) {
-  require not has_leader_space(text)
-  claim not has_leader_space(unlike_a_leader(text))
-
-  if has_leader_ending(text) {
-    escape_adds_no_leader_space(text, text.size - 1, `{U+0030}`.bytes, [])
-  }
-}
-
 // The start of a LEADER line has no braces, so it can't reach into an escape from either side.
 proof fn escape_adds_no_leader_space(text: [u8], cut: Int, escape: [u8], tail: [u8]) {
   require 0 <= cut <= text.size, every at in 0..cut { not is_leader_space(text, at) }
@@ -249,7 +236,6 @@ proof fn escape_adds_no_leader_space(text: [u8], cut: Int, escape: [u8], tail: [
   claim not has_leader_space(joined)
 
   prove every at in 0..joined.size { not is_leader_space(joined, at) } by {
-    prove if at + 6 <= cut { is_leader_space(joined, at) == is_leader_space(text, at) }
     prove if at - 6 >= cut + escape.size {
       is_leader_space(joined, at) == is_leader_space(tail, at - cut - escape.size)
     }
@@ -264,12 +250,8 @@ proof fn spaces_read_back(head: [u8], text: [u8], parts: [[u8]]) {
   at = first_leader_space(text, text.size)
   if at < text.size {
     (before, after) = (head + text[..at], text[at + 1..])
-    prove text[at] == ' '
-    prove head + text == before + [' '] + after
     space_reads_back(before, after, parts)
     spaces_read_back(before + `{space}`.bytes, after, parts)
-    prove head + without_leader_spaces(text)
-      == before + `{space}`.bytes + without_leader_spaces(after)
   }
 }
 
@@ -279,7 +261,6 @@ proof fn space_reads_back(head: [u8], tail: [u8], parts: [[u8]]) {
   claim reads_as_parts(head + `{space}`.bytes + tail, parts)
 
   middle_part_joins(head, [' '], tail)
-  middle_part_joins(head, `{space}`.bytes, tail)
   index = head.parts('$').size - 1
   space_reads_as_part(head.parts('$')[index], tail.parts('$')[0], parts, index)
 }
