@@ -159,14 +159,16 @@ fn run(command: Command) -> Tally {
     // The save only goes ahead if this succeeds, so never without a record to put in the file.
     claim if succeeds { convert.Tally.keep.calls.size > 0 }
 
+    // Nor does it if any report or warning was lost.
+    claim if succeeds { convert.no_report_is_lost() }
+
     // These are saved first, so that the output is never replaced if they can't be.
     save_rejects(rejects, set_aside => {
-      // This save only goes ahead if the input had a record.
+      // This save only goes ahead if the input had a record, and no report was lost.
       claim if succeeds {
         convert.Tally.keep.calls.size + convert.Tally.skip.calls.size > 0
       }
 
-      // Nor does it, or the output's, if any report or warning was lost.
       claim if succeeds { convert.no_report_is_lost() }
 
       tally = match command {
