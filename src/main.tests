@@ -4,17 +4,9 @@ import server/scenarios { read_file_bytes, run_command, start_command, write_fil
 import ./iso2709
 import ./notation
 import ./record { Address, Leader, Record }
-import ./samples { FieldPlan, field, overwritten, packed, packed_novel, planned_record }
-import ./samples { Mark, Piece, record_of, spelled }
-
-const novel_text = """
-  LEADER 00000nam#a2200000#i#4500
-  001 b1
-  245 10 $a Les Misérables
-  100 1# $a Hugo
-
-
-  """
+import ./samples { FieldPlan, Filler, Mark, Piece, Word, emma, emma_text, field, leader_line, nana }
+import ./samples { nana_text, novel_text, numbered_record, overwritten, packed, packed_novel }
+import ./samples { planned_record, record_of, spelled, walden, walden_text }
 
 const no_records = CommandResult {
   exit_code: 1,
@@ -60,7 +52,7 @@ test "data that no field covers gets a warning" with scenarios {
   with_tool(() => {
     expect run_command("to-text", input: packed("00044nam a2200037 i 4500001000200004^old^1^~"))
       == CommandResult {
-        stdout: "LEADER 00000nam#a2200000#i#4500\n001 1\n\n",
+        stdout: "{leader_line}001 1\n\n",
         stderr: "marc: record 1, byte 0: warning: left out 4 bytes that no field covers\n",
       }
   })
@@ -92,7 +84,7 @@ test "whatever fails, the output is the old file or the new one" with scenarios 
 }
 
 test "an output that takes several reads and writes is all or nothing too" with scenarios {
-  long_record = "LEADER 00000nam#a2200000#i#4500\n500 ## $a {"x".repeat(9_000)}\n"
+  long_record = "{leader_line}500 ## $a {"x".repeat(9_000)}\n"
   with_tool(() => {
     write_file("in.txt", long_record.repeat(9))
     check_all_or_nothing("to-marc in.txt -o out")
@@ -144,10 +136,9 @@ test "blank lines between records are optional, and Windows line endings are fin
 }
 
 test "mistakes are reported by line, and the rest still convert" with scenarios {
-  leader = "LEADER 00000nam#a2200000#i#4500\n"
-  long_field = "{leader}001 x\n505 0# $a {"é".repeat(4_998)}\n"
-  long_record = leader + "500 ## $a {"x".repeat(9_000)}\n".repeat(12)
-  typos = "{leader}020 ## $c $5.99\n1 x\n"
+  long_field = "{leader_line}001 x\n505 0# $a {"é".repeat(4_998)}\n"
+  long_record = leader_line + "500 ## $a {"x".repeat(9_000)}\n".repeat(12)
+  typos = "{leader_line}020 ## $c $5.99\n1 x\n"
   input = "\nMy records\n{novel_text}{long_field}{long_record}{typos}{novel_text}"
   stderr = """
     marc: record 1, line 2: skipped: a record has to begin with LEADER, a space and its leader
@@ -226,14 +217,6 @@ test "one changed byte costs at most its own record" (at: NovelOffset, byte: u8)
       expect read_file("text") == novel_text.repeat(2)
     }
   })
-}
-
-// The two fields at the end differ in length from one record to the next. Without that, a record
-// that's cut short and the one after it could make up a well-formed record, which nothing could
-// tell.
-fn numbered_record(plans: [FieldPlan], number: Int) -> Record {
-  own = [field("003", "DLC"), field("001", "x".repeat(number))]
-  record_of(planned_record(plans).fields + own)
 }
 
 type Damage = cut(Size) | lost_terminator | wrong_length | overlap | overrun | not_utf8
@@ -330,18 +313,6 @@ table Typo     | line: Str {
   escape       | `500 ## $a {euro}`
   terminator   | `500 ## $a a{U+1E}b`
   delimiter    | "500 ## $a a\u{1f}b"
-}
-
-// Words that might begin the second line of a value that has wrapped.
-table Word   | text: Str {
-  leader     | "LEADER"
-  leadership | "LEADERSHIP"
-  possessive | "LEADER'S"
-  ordinary   | "GUIDE"
-  years      | "1945-1950"
-  length     | "10500"
-  telephone  | "336-555-4500"
-  subfield   | "$c Hugo"
 }
 
 // A Size chooses the field that a line is typed above.
@@ -459,35 +430,34 @@ test "whatever is typed on a field's line changes no other field" (
 }
 
 test "each kind of mistake is put in words" with scenarios {
-  leader = "LEADER 00000nam#a2200000#i#4500\n"
   (lines, report) = each(
     ("LEADER 0", "line 1: skipped: the leader isn't 24 printable ASCII characters"),
     (`LEADER {0}`, `line 1: skipped: a { doesn't begin a known escape (write {lcub} for a brace)`),
     ("LEADER ?", "line 1: skipped: the line isn't valid UTF-8"),
-    ("{leader}\n001 x", "line 3: skipped: only a LEADER line can follow a blank line"),
+    ("{leader_line}\n001 x", "line 3: skipped: only a LEADER line can follow a blank line"),
     (
-      "{leader}LEADER 00000",
+      "{leader_line}LEADER 00000",
       "line 2: skipped: the line isn't a field or a valid LEADER line, so it's taken for part of the record above",
     ),
     (
-      "{leader}001 x{leader}",
+      "{leader_line}001 x{leader_line}",
       `line 2: skipped: field 001 seems to have a LEADER line joined to it (if that's part of the field, write the space after LEADER as {space})`,
     ),
     (
-      "{leader}001 xLEADER 0000nam#a2200000#i#4500",
+      "{leader_line}001 xLEADER 0000nam#a2200000#i#4500",
       `line 2: skipped: field 001 seems to have a LEADER line joined to its end (if that's part of the field, write its last 0 as {U+0030})`,
     ),
     (
-      "{leader}001 a\r003 b",
+      "{leader_line}001 a\r003 b",
       `line 2: skipped: the line has a line ending inside it that isn't LF or CR LF (to keep one in a value, write its number, as in {U+000D})`,
     ),
     (
-      "{leader}001 a\u{0}",
+      "{leader_line}001 a\u{0}",
       `line 2: skipped: the line has a NUL or Ctrl-Z in it, so text may have been lost (to keep one in a value, write {U+0000} or {U+001A})`,
     ),
-    ("{leader}245 1", "line 2: skipped: field 245 doesn't begin with two indicators"),
+    ("{leader_line}245 1", "line 2: skipped: field 245 doesn't begin with two indicators"),
     (
-      "{leader}001 \u{1f}",
+      "{leader_line}001 \u{1f}",
       "line 2: skipped: field 001 has U+001F in it, which MARC keeps for its subfield delimiter",
     ),
   )
@@ -609,14 +579,6 @@ test "a line ending after a record that's cut short doesn't hide the field at fa
   })
 }
 
-table Filler      | text: Str {
-  line_ending     | "\r\n"
-  spaces          | "        "
-  nulls           | "\u{0}\u{0}\u{0}"
-  end_of_file     | "\u{1a}"
-  byte_order_mark | "\u{feff}"
-}
-
 // The novel's data begins at byte 61.
 type DataOffset = Int where 61 <= it < 94
 
@@ -680,21 +642,9 @@ test "a text with spaces for its blanks gives the same record, or says where it 
 }
 
 test "a pipe whose last step gets nothing leaves the catalog alone" with scenarios {
-  catalog = packed(
-    "00062nam a2200049 i 4500001000300000245000900003^b1^10|aEmma^~"
-      + "00073nam a2200049 i 4500001000300000245002000003^b2^14|aLes Misérables^~"
-  )
-  stdout = """
-    LEADER 00000nam#a2200000#i#4500
-    001 b1
-    245 10 $a Emma
-
-    LEADER 00000nam#a2200000#i#4500
-    001 b2
-    245 14 $a Les Misérables
-
-
-    """
+  catalog =
+    packed(emma + "00073nam a2200049 i 4500001000300000245002000003^b2^14|aLes Misérables^~")
+  stdout = "{emma_text}{leader_line}001 b2\n245 14 $a Les Misérables\n\n"
   with_tool(() => {
     write_file("a.mrc", catalog)
     expect run_command("to-marc -o a.mrc", input: "") == no_records
@@ -713,11 +663,10 @@ test "blank lines and padding aren't records" with scenarios {
 }
 
 test "a record that has no fields is still a record" with scenarios {
-  text = "LEADER 00000nam#a2200000#i#4500\n"
   file = "00026nam a2200025 i 4500\u{1e}\u{1d}"
   with_tool(() => {
-    expect run_command("to-marc", input: "\n{text}") == CommandResult { stdout: file }
-    expect run_command("to-text", input: file) == CommandResult { stdout: "{text}\n" }
+    expect run_command("to-marc", input: "\n{leader_line}") == CommandResult { stdout: file }
+    expect run_command("to-text", input: file) == CommandResult { stdout: "{leader_line}\n" }
   })
 }
 
@@ -760,8 +709,8 @@ test "an input that has only what's ignored changes no file" (
 }
 
 test "a misspelled LEADER costs the record above, and the two count as one" with scenarios {
-  leader = "00000nam#a2200000#i#4500"
-  input = "LEADER {leader}\n001 b1\n\nLEADR {leader}\n001 b2\n\nLEADER {leader}\n001 b3\n"
+  misspelled = leader_line.replace("LEADER", "LEADR")
+  input = "{leader_line}001 b1\n\n{misspelled}001 b2\n\n{leader_line}001 b3\n"
   with_tool(() => {
     result = run_command("to-marc", input: input)
     expect result.stdout.bytes == packed("00041nam a2200037 i 4500001000300000^b3^~")
@@ -788,9 +737,8 @@ test "a leader and directory inside a field begin a record only in a damaged one
   })
 }
 
-const emma = "00062nam a2200049 i 4500001000300000245000900003^b1^10|aEmma^~"
-const walden = "00064nam a2200049 i 4500001000300000245001100003^b3^10|aWalden^~"
 const raquin_data = "^b2^1 |aZola, Émile^10|aThérèse Raquin^~"
+
 const raquin = "00103nam a2200061 i 4500001000300000100001700003245002100020" + raquin_data
 
 // Repairs a file that's spelled as for `packed`, and checks everything that comes out.
@@ -829,7 +777,7 @@ test "a repaired file converts to text" with scenarios {
     "001 b3\n245 10 $a Walden",
     "001 b4\n245 10 $a Walden",
   ]
-    .map(fields => "LEADER 00000nam#a2200000#i#4500\n{fields}\n\n")
+    .map(fields => "{leader_line}{fields}\n\n")
     .join("")
   with_tool(() => {
     write_file("vendor.mrc", packed(vendor))
@@ -1016,13 +964,11 @@ test "a damaged record with bytes that no field covers isn't repaired" with scen
 }
 
 const only_rejects = "marc: no record converted, so only the rejects were written\n"
-const walden_text = "LEADER 00000nam#a2200000#i#4500\n001 b3\n245 10 $a Walden\n\n"
 
 test "rejects can be mended and run through again, until none is left" with scenarios {
   counted = "00072nam a2200049 i 4500001000300000245001900003^b2^10|aThérèse Raquin^~"
   mended = "00074nam a2200049 i 4500001000300000245002100003^b2^10|aThérèse Raquin^~"
   cut = "00069nam a2200049 i 4500001000300000245001600003^b4^10|aMiddlem~"
-  emma_text = "LEADER 00000nam#a2200000#i#4500\n001 b1\n245 10 $a Emma\n\n"
   with_tool(() => {
     write_file("in.mrc", packed("{emma}{counted}\r\n{walden}\n{cut}\n"))
     first = run_command("to-text in.mrc --rejects bad.mrc")
@@ -1048,7 +994,7 @@ test "a reject in text keeps its blank lines and line endings" with scenarios {
     "001 b1\n245 10 $a Emma",
     "001 b2\n245 10 $a Nana $12.99",
     "001 b3\n245 10 $a Walden",
-  ].map(fields => "LEADER 00000nam#a2200000#i#4500\n{fields}\n\n".replace("\n", "\r\n"))
+  ].map(fields => "{leader_line}{fields}\n\n".replace("\n", "\r\n"))
   with_tool(() => {
     write_file("in.txt", records.join(""))
     result = run_command("to-marc in.txt --rejects bad.txt")
@@ -1089,7 +1035,7 @@ test "if every record is skipped, only the rejects are written" with scenarios {
 test "a record that only gets a warning isn't a reject" with scenarios {
   (command, input) = each(
     ("to-text", "00044nam a2200037 i 4500001000200004^old^1^~"),
-    ("to-marc", "LEADER 00000nam#a2200000#i#4500\n008 eng  \n"),
+    ("to-marc", "{leader_line}008 eng  \n"),
   )
   with_tool(() => {
     result = run_command("{command} --rejects out", input: packed(input))
@@ -1173,9 +1119,8 @@ test "two commands that write the same rejects act as if one ran after the other
   })
 }
 
-const nana = "00062nam a2200049 i 4500001000300000245000900003^b2^10|aNana^~"
-const nana_text = "LEADER 00000nam#a2200000#i#4500\n001 b2\n245 10 $a Nana\n\n"
 const swallowing_emma = "00123nam a2200049 i 4500001000300000245000900003^b1^10|aEmma^"
+
 const roomy_walden = "00066nam a2200049 i 4500001000300000245001100003^b3^10|aWalden^xx~"
 
 test "a record whose length takes in the next is skipped, and the next converts" with scenarios {
@@ -1250,7 +1195,7 @@ test "text that has become NULs doesn't merge two records" with scenarios {
     "001 b4\n245 10 $a A\{U+0000}B\{U+001A}\tC",
     "001 b5\n245 10 $a Nana\u{1a}",
   ]
-    .map(fields => "LEADER 00000nam#a2200000#i#4500\n{fields}")
+    .map(fields => "{leader_line}{fields}")
     .join("\n\n")
   with_tool(() => {
     result = run_command("to-marc", input: input)
@@ -1282,13 +1227,11 @@ test "whatever stretch of a text is wiped, that's reported, and only whole recor
 const daily =
   "00085nam a2200049 i 4500001000300000500003200003^b5^  |aDAILY LEADER 10500 Main St.^~"
 
-const daily_text =
-  "LEADER 00000nam#a2200000#i#4500\n001 b5\n500 ## $a DAILY LEADER\{space}10500 Main St.\n"
+const daily_text = "{leader_line}001 b5\n500 ## $a DAILY LEADER\{space}10500 Main St.\n"
 
 test "a joined LEADER line is refused, though it doesn't end with 4500" with scenarios {
   joined = """
-    LEADER 00000nam#a2200000#i#4500
-    001 b1
+    {leader_line}001 b1
     245 10 $a EmmaLEADER 00000nam#a2200000#i#45e0
     001 b2
     245 10 $a Nana
@@ -1303,7 +1246,7 @@ test "a joined LEADER line is refused, though it doesn't end with 4500" with sce
 
 test "to-text escapes the space between LEADER and five digits, but not four" with scenarios {
   years = "00077nam a2200049 i 4500001000300000245002400003^b6^10|aLEADER 1984 to 1990^~"
-  years_text = "LEADER 00000nam#a2200000#i#4500\n001 b6\n245 10 $a LEADER 1984 to 1990\n"
+  years_text = "{leader_line}001 b6\n245 10 $a LEADER 1984 to 1990\n"
   with_tool(() => {
     expect run_command("to-text", input: packed(daily + years))
       == CommandResult { stdout: "{daily_text}\n{years_text}\n" }
@@ -1312,14 +1255,12 @@ test "to-text escapes the space between LEADER and five digits, but not four" wi
 
 test "a note that wraps at something like a leader doesn't split its record" with scenarios {
   wrapped = """
-    LEADER 00000nam#a2200000#i#4500
-    001 b1
+    {leader_line}001 b1
     500 ## $a Order from the CENTER FOR CREATIVE
     LEADERSHIP, tel. 336-555-4500
     650 #0 $a Management.
 
-    LEADER 00000nam#a2200000#i#4500
-    001 b2
+    {leader_line}001 b2
     500 ## $a Order from the DAILY
     LEADER 10500 Main St.
 
@@ -1334,12 +1275,12 @@ test "a note that wraps at something like a leader doesn't split its record" wit
 }
 
 test "a mistyped leader costs the record above, unless a blank line parts them" with scenarios {
-  (valid, mistyped) = ("LEADER 00000nam#a2200000#i#4500\n", "LEADER 00000nam#a2200000#i#450\n")
-  input = "{valid}001 b1\n245 10 $a Emma\n"
-    + "{valid}001 b2\n245 10 $a Nana\n\n"
+  mistyped = leader_line.replace("4500", "450")
+  input = "{leader_line}001 b1\n245 10 $a Emma\n"
+    + "{leader_line}001 b2\n245 10 $a Nana\n\n"
     + "{mistyped}001 b4\n245 10 $a Kim\n"
-    + "{valid}001 b3\n245 10 $a Walden\n"
-    + "{valid}001 b5\n245 10 $a She\n"
+    + "{leader_line}001 b3\n245 10 $a Walden\n"
+    + "{leader_line}001 b5\n245 10 $a She\n"
     + "{mistyped}001 b6\n245 10 $a Ulysses\n"
   with_tool(() => {
     result = run_command("to-marc", input: input)
@@ -1350,7 +1291,7 @@ test "a mistyped leader costs the record above, unless a blank line parts them" 
 
 test "wherever a note wraps, its record is rejected whole" (words: List<Word>, is_spaced: Bool)
     with scenarios {
-  head = "LEADER 00000nam#a2200000#i#4500\n500 ## $a"
+  head = "{leader_line}500 ## $a"
   note = words.map(word => " {word.text}").join("")
   record = "{head}{note}\n650 #0 $a Management.\n{if is_spaced { "\n" } else { "" }}"
   with_tool(

@@ -1,6 +1,4 @@
-import ./samples { FieldPlan, field, novel, planned_record, record_of }
-
-const leader_line = "LEADER 00000nam#a2200000#i#4500\n"
+import ./samples { FieldPlan, field, leader_line, novel, novel_text, planned_record, record_of }
 
 fn parsed(text: [u8]) -> Record { parse(text.lines().map(line => copy line)) }
 
@@ -13,9 +11,8 @@ fn mistakes_in(text: [u8]) -> List<(Size, Problem)> {
 }
 
 test "a record has a line for each field, in its own order" {
-  text = leader_line + "001 b1\n245 10 $a Les Misérables\n100 1# $a Hugo\n\n"
-  expect format(novel()) == text
-  expect parsed(text) == novel()
+  expect format(novel()) == novel_text
+  expect parsed(novel_text) == novel()
 }
 
 test "blanks, empty values and symbols are spelled out" {

@@ -27,6 +27,23 @@ pub fn packed_novel() -> List<u8> {
   )
 }
 
+pub const leader_line = "LEADER 00000nam#a2200000#i#4500\n"
+
+pub const novel_text = leader_line + "001 b1\n245 10 $a Les Misérables\n100 1# $a Hugo\n\n"
+
+// Three short records, spelled as for `packed`, and then as to-text writes them.
+pub const emma = "00062nam a2200049 i 4500001000300000245000900003^b1^10|aEmma^~"
+
+pub const nana = "00062nam a2200049 i 4500001000300000245000900003^b2^10|aNana^~"
+
+pub const walden = "00064nam a2200049 i 4500001000300000245001100003^b3^10|aWalden^~"
+
+pub const emma_text = leader_line + "001 b1\n245 10 $a Emma\n\n"
+
+pub const nana_text = leader_line + "001 b2\n245 10 $a Nana\n\n"
+
+pub const walden_text = leader_line + "001 b3\n245 10 $a Walden\n\n"
+
 // A note that takes this many bytes, with its terminator.
 pub fn note_of_size(size: Int) -> Field { field("500", "  |a" + "x".repeat(size - 5)) }
 
@@ -87,4 +104,33 @@ pub fn planned_record(plans: [FieldPlan]) -> Record {
       field(name.tag, "{first?.text else " "}{second?.text else " "}{labeled}")
     }
   }))
+}
+
+// The two fields at the end differ in length from one record to the next. Without that, a record
+// that's cut short and the one after it could make up a well-formed record, which nothing could
+// tell.
+pub fn numbered_record(plans: [FieldPlan], number: Int) -> Record {
+  own = [field("003", "DLC"), field("001", "x".repeat(number))]
+  record_of(planned_record(plans).fields + own)
+}
+
+// Words that might begin the second line of a value that has wrapped.
+pub table Word | text: Str {
+  leader       | "LEADER"
+  leadership   | "LEADERSHIP"
+  possessive   | "LEADER'S"
+  ordinary     | "GUIDE"
+  years        | "1945-1950"
+  length       | "10500"
+  telephone    | "336-555-4500"
+  subfield     | "$c Hugo"
+}
+
+// What may pad ISO 2709 records.
+pub table Filler  | text: Str {
+  line_ending     | "\r\n"
+  spaces          | "        "
+  nulls           | "\u{0}\u{0}\u{0}"
+  end_of_file     | "\u{1a}"
+  byte_order_mark | "\u{feff}"
 }
