@@ -269,16 +269,17 @@ fn expect_rejects(command: Str, input: [u8], plain: CommandResult, rejects: [u8]
   expect read_file_bytes("bad") == copy if plain == no_records { "old".bytes } else { rejects }
 }
 
-type Stored = List<(List<FieldPlan>, Damage?, Bool)> where it.size <= 8
+data StoredRecord { fields: List<FieldPlan>, damage: Damage?, has_padding_before: Bool }
+type StoredFile = List<StoredRecord> where it.size <= 8
 
-test "each record of a damaged file is converted or reported" (stored: Stored) with scenarios {
+test "each record of a damaged file is converted or reported" (records: StoredFile) with scenarios {
   var input = List<u8>(), text = "", places = List<Text>(), converted = 0, is_open = false
   var rejects = List<u8>()
-  for index, (plans, damage, is_padded) in stored {
-    record = numbered_record(plans, index + 1)
-    if is_padded { input.extend("\r\n") }
-    if is_padded and is_open { rejects.extend("\r\n") }
-    if damage is some(kind) {
+  for index, stored in records {
+    record = numbered_record(stored.fields, index + 1)
+    if stored.has_padding_before { input.extend("\r\n") }
+    if stored.has_padding_before and is_open { rejects.extend("\r\n") }
+    if stored.damage is some(kind) {
       bytes = damaged(record, kind)
 
       // With no terminator before it and no directory of its own, it's the end of the last record.
@@ -345,21 +346,23 @@ fn make_slip(edit lines: List<Text>, slip: Slip) -> Int {
   if slip is :blank_line(_) { above + 1 } else { above }
 }
 
-// The Bool is true if a blank line follows the record.
-type Typed = List<(List<FieldPlan>, Slip?, Bool)> where it.size <= 8
+data TypedRecord { fields: List<FieldPlan>, slip: Slip?, has_blank_line_after: Bool }
+type TypedFile = List<TypedRecord> where it.size <= 8
 
-test "each record of a mistyped text is converted or reported" (typed: Typed) with scenarios {
+test "each record of a mistyped text is converted or reported" (records: TypedFile) with scenarios {
   var lines = List<Text>(), places = List<Text>(), outcomes = List<Record?>()
   var owners = List<Int>()  // For each line, the index of its record's outcome.
-  for index, (plans, slip, is_spaced) in typed {
-    record = numbered_record(plans, index + 1)
+  for index, typed in records {
+    slip = typed.slip
+    record = numbered_record(typed.fields, index + 1)
     var own = notation.format(record).trim_end().lines().map(line => copy line)
-    if index > 0
-        and (slip is :misspelled_leader or (slip is :short_leader and not typed[index - 1].2)) {
+    if records.get(index - 1) is some(above)
+        and (slip is :misspelled_leader
+          or (slip is :short_leader and not above.has_blank_line_after)) {
       // It's taken for more of the record above, which is refused with it. That one's size is then
       // never worked out.
       if slip is :misspelled_leader { lines.push("") }
-      if typed[index - 1].1 is :too_long(_) { _ = places.pop() }
+      if above.slip is :too_long(_) { _ = places.pop() }
 
       outcomes[outcomes.size - 1] = none
     } else {
@@ -372,7 +375,7 @@ test "each record of a mistyped text is converted or reported" (typed: Typed) wi
     }
 
     lines.append(own)
-    if is_spaced { lines.push("") }
+    if typed.has_blank_line_after { lines.push("") }
     owners.grow_to(lines.size, outcomes.size - 1)
   }
 
@@ -906,21 +909,21 @@ fn places_in(stderr: Str) -> List<Text> {
 }
 
 test "repair restores each record whose fields are whole, and reports all that to-text does" (
-  stored: Stored,
+  records: StoredFile,
 ) with scenarios {
   var input = List<u8>(), output = List<u8>()
-  for index, (plans, damage, is_padded) in stored {
-    record = numbered_record(plans, index + 1)
-    bytes = if damage is some(kind) { damaged(record, kind) } else { iso2709.encode(record) }
-    if is_padded { input.extend("\r\n") }
+  for index, stored in records {
+    record = numbered_record(stored.fields, index + 1)
+    bytes = if stored.damage is some(kind) { damaged(record, kind) } else { iso2709.encode(record) }
+    if stored.has_padding_before { input.extend("\r\n") }
     input.extend(bytes)
 
     // A record that's cut short may have no directory to find, and would be the end of this one.
     has_lost_terminator = bytes + [0x1d] == iso2709.encode(record)
-    is_followed_by_cut = stored.get(index + 1) is some((_, some(:cut(_)), _))
+    is_followed_by_cut = records.get(index + 1) is some(next) and next.damage is some(:cut(_))
     if has_lost_terminator and is_followed_by_cut { input.push(0x1d) }
 
-    if has_lost_terminator or damage is none | some(:wrong_length | :overrun) {
+    if has_lost_terminator or stored.damage is none | some(:wrong_length | :overrun) {
       output.extend(iso2709.encode(record))
     }
   }
@@ -1145,9 +1148,9 @@ test "repair parts a record from the one that its length takes in" with scenario
   ])
 }
 
-// Each record but the last has lost its terminator, and may have padding in its place. The Bool is
-// true if its length takes in all the records after it.
-type RunTogether = List<(List<FieldPlan>, Filler?, Bool)> where it.size <= 5
+// A record that has lost its terminator, and may have padding in its place.
+data Unterminated { fields: List<FieldPlan>, padding: Filler?, length_takes_in_the_rest: Bool }
+type RunTogether = List<Unterminated> where it.size <= 5
 
 test "records that run together are all found, whatever their lengths say" (
   open: RunTogether,
@@ -1155,11 +1158,11 @@ test "records that run together are all found, whatever their lengths say" (
 ) with scenarios {
   ending = iso2709.encode(planned_record(last))
   var input = copy ending, repaired = copy ending
-  for (plans, filler, takes_in_the_rest) in open {
-    whole = iso2709.encode(planned_record(plans))
-    input = concat([whole[..whole.size - 1], filler?.text else "", input])
-    if takes_in_the_rest { input = overwritten(input, 0, input.size.zero_pad(5)) }
-    if not plans.is_empty() { repaired = whole + repaired }  // A repair needs an entry.
+  for record in open {
+    whole = iso2709.encode(planned_record(record.fields))
+    input = concat([whole[..whole.size - 1], record.padding?.text else "", input])
+    if record.length_takes_in_the_rest { input = overwritten(input, 0, input.size.zero_pad(5)) }
+    if not record.fields.is_empty() { repaired = whole + repaired }  // A repair needs an entry.
   }
 
   with_tool(() => {
