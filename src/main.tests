@@ -7,14 +7,10 @@ import ./record { Address, Leader, Record }
 import ./samples { FieldPlan, Filler, Mark, Piece, Word, emma, emma_text, field, leader_line, nana }
 import ./samples { nana_text, novel_text, numbered_record, overwritten, packed, packed_novel }
 import ./samples { planned_record, record_of, spelled, walden, walden_text }
-
-const no_records = CommandResult {
-  exit_code: 1,
-  stderr: "marc: the input has no records, so nothing was written\n",
-}
+import ./scenes/checks { expect_rejects, expect_repair, expect_reports, no_records, places_in }
 
 // Runs a test's commands on a machine that starts with these files.
-fn with_tool(scene: fn()) {
+pub fn with_tool(scene: fn()) {
   scenarios.run(main, autostart: false, files: [("out", "old")], () => {
     write_file("in.mrc", packed_novel())
     scene()
@@ -234,42 +230,8 @@ fn damaged(record: Record, damage: Damage) -> List<u8> {
   }
 }
 
-// Checks the exit code and standard error, which has a line for each place and then a summary.
-fn expect_reports(result: CommandResult, places: [Text], converted: Int, skipped: Int) {
-  if converted + skipped == 0 {
-    expect result == no_records
-    return
-  }
-
-  expect result.exit_code == if skipped == 0 { 0 } else { 1 }
-  var expected = places.map(place => "marc: {place}")
-  if skipped > 0 {
-    expected.push(
-      if converted == 0 {
-        "marc: no record converted, so nothing was written"
-      } else {
-        "marc: skipped {skipped} of {converted + skipped} records"
-      }
-    )
-  }
-
-  expect result.stderr.lines().map(line => copy line.cut_text(": skipped: ").0) == expected
-}
-
-// Runs a command again with --rejects, and checks that only the last message can differ from
-// `plain`, the result without it.
-fn expect_rejects(command: Str, input: [u8], plain: CommandResult, rejects: [u8]) {
-  output = read_file_bytes("out")
-  write_file("out", "old")
-  write_file("bad", "old")
-  stderr = plain.stderr.replace("converted, so nothing was", "converted, so only the rejects were")
-  expect run_command("{command} -o out --rejects bad", input: input)
-    == CommandResult { ..plain, stderr }
-  expect read_file_bytes("out") == output
-  expect read_file_bytes("bad") == copy if plain == no_records { "old".bytes } else { rejects }
-}
-
 data StoredRecord { fields: List<FieldPlan>, damage: Damage?, has_padding_before: Bool }
+
 type StoredFile = List<StoredRecord> where it.size <= 8
 
 test "each record of a damaged file is converted or reported" (records: StoredFile) with scenarios {
@@ -347,6 +309,7 @@ fn make_slip(edit lines: List<Text>, slip: Slip) -> Int {
 }
 
 data TypedRecord { fields: List<FieldPlan>, slip: Slip?, has_blank_line_after: Bool }
+
 type TypedFile = List<TypedRecord> where it.size <= 8
 
 test "each record of a mistyped text is converted or reported" (records: TypedFile) with scenarios {
@@ -744,16 +707,6 @@ const raquin_data = "^b2^1 |aZola, Émile^10|aThérèse Raquin^~"
 
 const raquin = "00103nam a2200061 i 4500001000300000100001700003245002100020" + raquin_data
 
-// Repairs a file that's spelled as for `packed`, and checks everything that comes out.
-fn expect_repair(input: Str, exit_code: u8, output: Str, reports: [Str]) {
-  stdout = packed(output).into_text() else panic("the output is UTF-8")
-  stderr = reports.map(report => "marc: {report}\n").join("")
-  with_tool(() => {
-    expect run_command("repair", input: packed(input))
-      == CommandResult { exit_code, stdout, stderr }
-  })
-}
-
 test "repair mends a record that was counted in characters, and copies the rest" with scenarios {
   counted = "00100nam a2200061 i 4500001000300000100001600003245001900019" + raquin_data
   expect_repair("{emma}{counted}\r\n{walden}\n", 0, emma + raquin + walden, [
@@ -896,15 +849,6 @@ test "whatever fails, a repaired file is the old one or the new one" with scenar
   with_tool(() => {
     write_file("in.mrc", packed_novel()[..93] + packed_novel())
     check_all_or_nothing("repair in.mrc -o out")
-  })
-}
-
-// Returns "record 2, byte 94" for each record that has a report.
-fn places_in(stderr: Str) -> List<Text> {
-  stderr.lines().filter_map(line => if line.starts_with("marc: record ") {
-    some(copy line[6..].cut(':').0)
-  } else {
-    none
   })
 }
 
@@ -1150,6 +1094,7 @@ test "repair parts a record from the one that its length takes in" with scenario
 
 // A record that has lost its terminator, and may have padding in its place.
 data Unterminated { fields: List<FieldPlan>, padding: Filler?, length_takes_in_the_rest: Bool }
+
 type RunTogether = List<Unterminated> where it.size <= 5
 
 test "records that run together are all found, whatever their lengths say" (
