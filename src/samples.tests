@@ -1,4 +1,5 @@
 // Records for the tests of every module.
+import ./iso2709
 import ./record { Field, Leader, Record, Tag }
 
 pub fn unicode_leader() -> Leader { Leader("00000nam a2200000 i 4500") }
@@ -133,4 +134,19 @@ pub table Filler  | text: Str {
   nulls           | "\u{0}\u{0}\u{0}"
   end_of_file     | "\u{1a}"
   byte_order_mark | "\u{feff}"
+}
+
+pub type Damage = cut(Size) | lost_terminator | wrong_length | overlap | overrun | not_utf8
+
+pub fn damaged(record: Record, damage: Damage) -> List<u8> {
+  bytes = iso2709.encode(record)
+  last_entry = 12 + 12 * record.fields.size
+  match damage {
+    :cut(size) => bytes[..1 + size % (bytes.size - 1)]
+    :lost_terminator => bytes[..bytes.size - 1]
+    :wrong_length => overwritten(bytes, 0, (bytes.size + 1).zero_pad(5))
+    :overlap => overwritten(bytes, last_entry + 7, "00000")
+    :overrun => overwritten(bytes, last_entry + 7, "99999")
+    :not_utf8 => concat([bytes[..bytes.size - 3], [0xff], bytes[bytes.size - 2..]])
+  }
 }
