@@ -3,7 +3,7 @@
 import server/scenarios { CommandResult, read_file, read_file_bytes, run_command, start_command }
 import server/scenarios { write_file }
 import ./iso2709
-import ./samples { FieldPlan, novel_text, packed, packed_novel, planned_record }
+import ./samples { FieldPlan, leader_line, novel_text, packed, packed_novel, planned_record }
 import ./scenes/checks { no_records }
 
 // Runs a test's commands on a machine that starts with these files.
@@ -61,6 +61,26 @@ test "a file comes back from text byte for byte" (plans: List<List<FieldPlan>>) 
 
     expect run_command("to-marc text -o out") == CommandResult {}
     expect read_file_bytes("out") == file
+  })
+}
+
+test "awkward values convert both ways, and are stored in the directory's order" with scenarios {
+  shuffled = "00133nam a2200073 i 4500001000600030020001800012245002300036CAT001200000^"
+    + "  |aa\u{200f}b\nc^  |c$12.99|qv. #2^ b#7 ^10|a Война \{1} |b^~"
+  in_order = "00133nam a2200073 i 4500001000600000020001800006245002300024CAT001200047^"
+    + " b#7 ^  |c$12.99|qv. #2^10|a Война \{1} |b^  |aa\u{200f}b\nc^~"
+  fields = [
+    `001 #b{hash}7#`,
+    `020 ## $c {dollar}12.99 $q v. #2`,
+    `245 10 $a {space}Война {lcub}1}{space} $b`,
+    `CAT ## $a a{U+200F}b{U+000A}c`,
+  ].join("\n")
+  edited = "\u{feff}LEADER 12345nam a2254321 i 4500\n{fields.replace("#2", "#2  ")}\n\n"
+  with_tool(() => {
+    expect run_command("to-text - -o -", input: packed(shuffled))
+      == CommandResult { stdout: "{leader_line}{fields}\n\n" }
+    expect run_command("to-marc -o out", input: edited.replace("\n", "\r\n")) == CommandResult {}
+    expect read_file_bytes("out") == packed(in_order)
   })
 }
 

@@ -3,8 +3,8 @@ import server/scenarios { CommandResult, read_file, read_file_bytes, run_command
 import ../iso2709
 import ../main { with_tool }
 import ../notation
-import ../samples { Damage, FieldPlan, damaged, leader_line, novel_text, numbered_record }
-import ../samples { overwritten, packed, packed_novel }
+import ../samples { Damage, FieldPlan, damaged, emma, emma_text, leader_line, nana, novel_text }
+import ../samples { numbered_record, overwritten, packed, packed_novel, walden, walden_text }
 import ./checks { expect_rejects, expect_reports, places_in }
 
 test "a bad directory is reported with its tags, and the rest still convert" with scenarios {
@@ -20,6 +20,24 @@ test "a bad directory is reported with its tags, and the rest still convert" wit
   with_tool(() => {
     expect run_command("to-text", input: input)
       == CommandResult { exit_code: 1, stdout: novel_text.repeat(3), stderr }
+  })
+}
+
+test "one byte too many is an overlap, or runs past the end" with scenarios {
+  (bad, report) = each(
+    (
+      nana.replace("0010003", "0010004"),
+      "fields overlap: 001 (start 0, length 4), 245 (start 3, length 9)",
+    ),
+    (
+      "00062nam a2200049 i 4500001000300000650001000003^b2^ 0|aCats^~",
+      "fields run past the record's end: 650 (start 3, length 10)",
+    ),
+  )
+  stderr = "marc: record 2, byte 62: skipped: {report}\nmarc: skipped 1 of 3 records\n"
+  with_tool(() => {
+    expect run_command("to-text", input: packed("{emma}{bad}{walden}"))
+      == CommandResult { exit_code: 1, stdout: emma_text + walden_text, stderr }
   })
 }
 

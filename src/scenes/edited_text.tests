@@ -38,6 +38,16 @@ test "blanks typed as spaces at the end of a control field aren't lost silently"
   })
 }
 
+test "spaces before a CR get that warning only if the CR is part of a line ending" with scenarios {
+  (ending, has_warning) = each(("", true), ("\r\n", true), ("\r", false), ("\r\r\n", false))
+  with_tool(() => {
+    result = run_command("to-marc", input: "{leader_line}001 b1\n008 eng  {ending}")
+    expect result.stdout.bytes
+      == packed("00057nam a2200049 i 4500001000300000008000400003^b1^eng^~")
+    expect result.exit_code == 0 and result.stderr.contains("line 3: warning") == has_warning
+  })
+}
+
 fn quotes_a_leader(value: Str) -> Bool {
   value.split_text("LEADER ").list()[1..].any(rest => {
     value.ends_with("4500") or (rest.size >= 5 and rest.bytes[..5].all(byte => byte.is_digit()))
@@ -90,6 +100,17 @@ test "mistakes are reported by line, and the rest still convert" with scenarios 
   with_tool(() => {
     expect run_command("to-marc -o out", input: input) == CommandResult { exit_code: 1, stderr }
     expect read_file_bytes("out") == packed_novel() + packed_novel()
+  })
+}
+
+test "a field of 9,999 bytes converts, and one of 10,000 doesn't" with scenarios {
+  value = "é".repeat(4_997)
+  input = "{leader_line}520 ## $a {value}x\n\n{leader_line}505 0# $a {value}\n"
+  with_tool(() => {
+    result = run_command("to-marc", input: input)
+    expect result.stdout.bytes == packed("10037nam a2200037 i 4500505999900000^0 |a{value}^~")
+    expect_reports(result, ["record 1, line 2"], 1, 1)
+    expect result.stderr.contains("field 520 would take 10,000 bytes")
   })
 }
 

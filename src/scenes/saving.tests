@@ -29,6 +29,15 @@ test "the rejects and the output can't be one file, even a new one" with scenari
   })
 }
 
+test "the output is checked before the input is opened, and the rejects after" with scenarios {
+  with_tool(() => {
+    expect run_command("to-text in.mrc -o in.mrc --rejects in.mrc").stderr
+      == "marc: the output would replace the input\n"
+    expect run_command("to-text x -o new --rejects new").stderr
+      == "marc: \"x\": no such file or folder\n"
+  })
+}
+
 test "the hidden file that a stopped run left isn't deleted when it's the input" with scenarios {
   hidden = ".k.mrc.e097f2805e1806f0.saving~"
   unfinished = packed("{emma}00062nam a2200049 i 4500001000")
