@@ -1,33 +1,12 @@
 #!/usr/bin/env python3
-"""Runs the built program, $PROGRAM, on a large catalog and on the largest records. They're packed
-here, by code that shares nothing with the program's own writer."""
-import os
+"""Runs the built program, $PROGRAM, on a large catalog and on the largest records."""
 import random
 import re
-import subprocess
+
+from helpers import assemble, lay_out, pack, run
 
 rng = random.Random(2709)
 WORDS = ["Misérables", "Война", "書", "📚", "$5", "{x}", "#", " ", "a\nb", "\u200f", "the", "history of"]
-
-
-def assemble(entries, data):
-    directory = b"".join(b"%s%04d%05d" % entry for entry in entries) + b"\x1e"
-    base = 24 + len(directory)
-    return b"%05dnam a22%05d i 4500" % (base + len(data) + 1, base) + directory + data + b"\x1d"
-
-
-def lay_out(fields, order=None):
-    """Returns the entries and the data. `order` is the order in which the fields are stored."""
-    entries, data = [None] * len(fields), bytearray()
-    for index in order or range(len(fields)):
-        tag, content = fields[index]
-        entries[index] = (tag, len(content) + 1, len(data))
-        data += content + b"\x1e"
-    return entries, bytes(data)
-
-
-def pack(fields, order=None):
-    return assemble(*lay_out(fields, order))
 
 
 def random_fields():
@@ -41,15 +20,22 @@ def random_fields():
     return fields
 
 
-def run(command, given, *options, exit_code=0):
-    result = subprocess.run([os.environ["PROGRAM"], command, *options], input=given, capture_output=True, timeout=50)
-    assert result.returncode == exit_code, (result.returncode, result.stderr[:500])
-    assert exit_code != 0 or not result.stderr, result.stderr[:500]
-    return result.stdout, result.stderr.decode()
+def convert(command, given):
+    """Returns the output of a run that has nothing to report."""
+    exit_code, output, messages = run(command, given=given)
+    assert (exit_code, messages) == (0, []), (exit_code, messages[:5])
+    return output
+
+
+def convert_with_skips(command, given, *options):
+    """Returns the output and the messages of a run that skips a record."""
+    exit_code, output, messages = run(command, *options, given=given)
+    assert exit_code == 1, (exit_code, messages[:5])
+    return output, messages
 
 
 def round_trip(file):
-    return run("to-marc", run("to-text", file)[0])[0]
+    return convert("to-marc", convert("to-text", file))
 
 
 catalog = [random_fields() for _ in range(5000)]
@@ -87,21 +73,21 @@ for number, fields in enumerate(catalog[:2000], 1):
         expected.append((number, [entries[i][0].decode() for i in overlaps + overruns]))
     damaged.append(assemble(entries, data))
 
-text, report = run("to-text", b"".join(damaged), exit_code=1)
-assert run("to-text", b"".join(damaged), "--rejects", "rejects", exit_code=1) == (text, report)
+text, messages = convert_with_skips("to-text", b"".join(damaged))
+assert convert_with_skips("to-text", b"".join(damaged), "--rejects", "rejects") == (text, messages)
 assert open("rejects", "rb").read() == b"".join(damaged[1::2])
-reported = [(int(re.search(r"\d+", line)[0]), re.findall(r"(\d{3}) \(start", line)) for line in report.splitlines()[:-1]]
+reported = [(int(re.search(r"\d+", line)[0]), re.findall(r"(\d{3}) \(start", line)) for line in messages[:-1]]
 assert reported == expected
-assert run("to-marc", text)[0] == b"".join(damaged[::2])
+assert convert("to-marc", text) == b"".join(damaged[::2])
 
 # A long run of something else doesn't hide the record after it.
-text, report = run("to-text", b"4500" * 2_000_000 + longest, exit_code=1)
-assert run("to-marc", text)[0] == longest
+text, messages = convert_with_skips("to-text", b"4500" * 2_000_000 + longest)
+assert convert("to-marc", text) == longest
 
 # Rejects in text, with mixed line endings and any bytes. The last is far too long, and has no line ending.
 texts = [rng.choice([b"", "\ufeff".encode()]) + b"".join(line + rng.choice([b"\n", b"\r\n"]) for line in text.split(b"\n"))
-         for text in run("to-text", file)[0].split(b"\n\n")[:-1]]
+         for text in convert("to-text", file).split(b"\n\n")[:-1]]
 texts[::2] = [text + b"!" + rng.randbytes(20) + b"\n" * rng.randint(1, 3) for text in texts[::2]]
 texts.append(b"LEADER 00000nam#a2200000#i#4500" + b"\r\n500 ## $a x" * 500_000)
-assert run("to-marc", b"".join(texts), "--rejects", "rejects", exit_code=1)[0] == b"".join(map(pack, catalog[1::2]))
+assert convert_with_skips("to-marc", b"".join(texts), "--rejects", "rejects")[0] == b"".join(map(pack, catalog[1::2]))
 assert open("rejects", "rb").read() == b"".join(texts[::2])

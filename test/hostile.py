@@ -1,12 +1,11 @@
 #!/usr/bin/env python3
 """Runs the built program, $PROGRAM, on damaged files that are made to be slow. The command that
 reads them is to-text, unless another is given as an argument."""
-import os
 import random
 import re
-import resource
-import subprocess
 import sys
+
+from helpers import run
 
 READER = sys.argv[1] if len(sys.argv) > 1 else "to-text"
 FEW_SECONDS = 5
@@ -14,14 +13,12 @@ LARGEST_RECORD = 99_999
 rng = random.Random(2709)
 
 
-def run(command, given):
-    """Returns the lines of standard error. The limit is on processor time, which a busy machine doesn't use up."""
-    result = subprocess.run(
-        [os.environ["PROGRAM"], command], input=given, capture_output=True,
-        preexec_fn=lambda: resource.setrlimit(resource.RLIMIT_CPU, (FEW_SECONDS, FEW_SECONDS)))
-    assert result.returncode >= 0, f"{command} was stopped, with {len(given)} bytes that begin {given[:60]}"
-    assert (result.returncode, result.stdout) == (1, b""), (result.returncode, result.stderr[:500])
-    *reports, summary = result.stderr.decode().splitlines()
+def reports_of(command, given):
+    """Returns the reports of a run that has to skip every record, and within a few seconds."""
+    exit_code, output, messages = run(command, given=given, cpu_seconds=FEW_SECONDS)
+    assert exit_code >= 0, f"{command} was stopped, with {len(given)} bytes that begin {given[:60]}"
+    assert (exit_code, output) == (1, b""), (exit_code, messages[:5])
+    *reports, summary = messages
     assert summary == "marc: no record converted, so nothing was written", summary
     return reports
 
@@ -31,7 +28,7 @@ nested = b"".join(b"000000000022%05d0004500" % (24 * (4000 - i) + 1) for i in ra
 problems = ["the leader's base address isn't the end of a directory"] * 3999
 problems.append("the leader gives its length as 0 bytes, but it has 26")
 reason = "; not repaired: it has no directory of one or more entries, each a tag and nine digits" if READER == "repair" else ""
-assert run(READER, nested) == [
+assert reports_of(READER, nested) == [
     f"marc: record {i + 1}, byte {24 * i}: skipped: {problem}{reason}" for i, problem in enumerate(problems)]
 
 # Ways to fill a directory. The entries are in order, out of order, empty, the same, or scattered.
@@ -45,7 +42,7 @@ ENTRIES = [
 
 
 def expect_records_at(offsets, file):
-    reported = [int(re.search(r"byte (\d+)", line)[1]) for line in run(READER, file)]
+    reported = [int(re.search(r"byte (\d+)", line)[1]) for line in reports_of(READER, file)]
     assert reported == offsets, (reported[:9], offsets[:9])
 
 
@@ -104,5 +101,5 @@ PIECES = ["\x1d", "\x1e", "4500", "\n", "\n\nx", "\nLEADER 00000", "LEADER ", "\
 for pieces in [[piece] for piece in PIECES] + [rng.choices(PIECES, k=3) for _ in range(20)]:
     unit = "".join(pieces).encode()
     file = b"LEADER 00000nam#a2200000#i#4500\n!\n500 ## $a " + unit * (99_900 // len(unit)) + b"\n!"
-    run(READER, file)
-    run("to-marc", file)
+    reports_of(READER, file)
+    reports_of("to-marc", file)

@@ -1,29 +1,13 @@
 #!/usr/bin/env python3
 """Compares the built program's repairs, $PROGRAM, with a plain model that follows the rules word for word."""
-import os
 import random
 import re
-import subprocess
+
+from helpers import pack, run
 
 rng = random.Random(2709)
 WORDS = ["Misérables", "Война", "📚", "the", "history of", " ", "12", "\x1b"]
 PADDING = rb"(?:[\r\n \0\x1a]|\xef\xbb\xbf)*"
-
-
-def run(command, given, *options):
-    result = subprocess.run([os.environ["PROGRAM"], command, *options], input=given, capture_output=True, timeout=50)
-    return result.returncode, result.stdout, result.stderr.decode().split("\n")[:-1]
-
-
-def pack(fields, order=None, size=len):
-    """`order` is the order in which the fields are stored, and `size` is how they're measured."""
-    entries, data = [None] * len(fields), b""
-    for index in order or range(len(fields)):
-        tag, content = fields[index]
-        entries[index] = b"%s%04d%05d" % (tag, size(content) + 1, size(data))
-        data += content + b"\x1e"
-    base = 25 + 12 * len(fields)
-    return b"%05dnam a22%05d i 4500%s\x1e%s\x1d" % (base + size(data) + 1, base, b"".join(entries), data)
 
 
 def characters(text):
@@ -120,7 +104,7 @@ def first_leader(file, start, end):
 
 def expect_model(file):
     """Which records are damaged is taken from to-text's reports. Returns how many were repaired and skipped."""
-    reports = {int(re.search(r"byte (\d+)", line)[1]): line for line in run("to-text", file)[2][:-1] if ": skipped: " in line}
+    reports = {int(re.search(r"byte (\d+)", line)[1]): line for line in run("to-text", given=file).messages[:-1] if ": skipped: " in line}
     output, rejects, expected, number, at = [], [], [], 0, 0
     while (at := re.compile(PADDING).match(file, at).end()) < len(file):
         number += 1
@@ -142,14 +126,14 @@ def expect_model(file):
     for word, count in [("repaired", repaired), ("skipped", skipped)]:
         if count:
             expected.append(f"marc: {word} {count} of {number} records")
-    exit_code, written, lines = run("repair", file)
-    assert run("repair", file, "--rejects", "rejects.mrc") == (exit_code, written, lines)
+    exit_code, written, lines = run("repair", given=file)
+    assert run("repair", "--rejects", "rejects.mrc", given=file) == (exit_code, written, lines)
     assert open("rejects.mrc", "rb").read() == b"".join(rejects)
     lines = [re.sub(r" \(id \S*\)(?=: )|; not repaired: .+", "", line) for line in lines]
     assert lines == expected, next(pair for pair in zip(lines + [None], expected + [None]) if pair[0] != pair[1])
     assert (exit_code, written) == (1 if skipped else 0, b"".join(output))
-    assert run("to-text", written)[0] == 0
-    assert run("repair", written) == (0, written, [])
+    assert run("to-text", given=written).exit_code == 0
+    assert run("repair", given=written) == (0, written, [])
     return repaired, skipped
 
 

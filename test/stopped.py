@@ -7,7 +7,8 @@ import subprocess
 import time
 from pathlib import Path
 
-PROGRAM = os.environ["PROGRAM"]
+from helpers import PROGRAM, run
+
 EMMA = b"00062nam a2200049 i 4500001000300000245000900003\x1eb1\x1e10\x1faEmma\x1e\x1d"
 
 
@@ -32,11 +33,6 @@ def left_by_stopped_runs(target):
     return sorted(files().keys() - before)
 
 
-def run(*arguments, redirected=os.devnull, mode="rb"):
-    with open(redirected, mode) as stdin:
-        return subprocess.run([PROGRAM, *arguments], stdin=stdin, capture_output=True, timeout=50)
-
-
 os.mkdir("folder")
 os.mkdir("elsewhere")
 os.symlink("folder", "folder.link")
@@ -56,19 +52,19 @@ for target in TARGETS:
                 run("to-marc", left, option, target),
                 run("repair", left.absolute(), option, f"elsewhere/../{target}"),
                 run("to-text", "input.link", option, os.path.abspath(target)),
-                run("repair", option, target, redirected=left),
-                run("repair", "-", option, target, redirected=left, mode="r+b"),
+                run("repair", option, target, given=left.open("rb")),
+                run("repair", "-", option, target, given=left.open("r+b")),
                 run("repair", left, option, target, "--rejects" if option == "-o" else "-o", "other"),
             ]:
                 assert files() == before, result
-                assert result.returncode == 2 and b"would delete the input" in result.stderr, result
+                assert result.exit_code == 2 and "would delete the input" in result.messages[0], result
 
         # It can be salvaged to another folder or another name, even one that's nearly the same.
         real = Path(target).resolve()
         for salvaged in [Path("elsewhere", real.name), real.with_name(real.name[:1] + "x"), real.with_name("k")]:
             result = run("repair", left, "-o", salvaged)
-            assert result.returncode == 1 and salvaged.read_bytes() == EMMA, result
-            assert len(result.stderr.splitlines()) == 2, result
+            assert result.exit_code == 1 and salvaged.read_bytes() == EMMA, result
+            assert len(result.messages) == 2, result
             salvaged.unlink()
             assert files() == before
 
@@ -79,7 +75,7 @@ with open("removed", "w+b", buffering=0) as removed:
     removed.write(EMMA)
     removed.seek(0)
     os.remove("removed")
-    subprocess.run([PROGRAM, "repair", "-o", "k.mrc"], stdin=removed, check=True)
+    assert run("repair", "-o", "k.mrc", given=removed).exit_code == 0
 assert Path("k.mrc").read_bytes() == EMMA
 
 # Nor need its name be one that the tool can look up.
@@ -88,7 +84,7 @@ for _ in range(25):
     os.mkdir("d" * 200)
     os.chdir("d" * 200)
 Path("deep.mrc").write_bytes(EMMA)
-assert run("repair", "-o", Path(top, "shallow.mrc"), redirected="deep.mrc").returncode == 0
+assert run("repair", "-o", Path(top, "shallow.mrc"), given=open("deep.mrc", "rb")).exit_code == 0
 assert Path(top, "shallow.mrc").read_bytes() == EMMA
 os.chdir(top)
 shutil.rmtree("d" * 200)
