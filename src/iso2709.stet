@@ -283,13 +283,12 @@ pub fn read_directory(bytes: [u8], base: Address) -> List<Entry> {
   }
 
   claim if fails damage { names(damage.problems, [], []) }
-
-  if base <= leader_size or base > bytes.size { fail damaged(:base_address) }
-  listing = bytes[leader_size..base - 1]
-  if bytes[base - 1] != field_terminator or listing.size % entry_size != 0 {
-    fail damaged(:base_address)
+  claim if find_listing(bytes, base) is some(listed)
+      and every i in 0..listed.size / 12 { is_readable_entry(entry_at(listed, i)) } {
+    succeeds
   }
 
+  listing = find_listing(bytes, base) else fail damaged(:base_address)
   var entries = List<Entry>()
   for index in 0..listing.size / entry_size {
     // The entries so far are the ones that are listed.
@@ -301,6 +300,17 @@ pub fn read_directory(bytes: [u8], base: Address) -> List<Entry> {
   }
 
   entries
+}
+
+// Returns the bytes of the entries, if a directory can end just before `base`.
+fn find_listing(bytes: [u8], base: Address) -> [u8]? {
+  if base <= leader_size or base > bytes.size { return none }
+  listing = bytes[leader_size..base - 1]
+  if bytes[base - 1] == field_terminator and listing.size % entry_size == 0 {
+    listing
+  } else {
+    none
+  }
 }
 
 pub spec fn is_entry(listing: [u8], i: Int, entry: Entry) -> Bool {
@@ -425,9 +435,35 @@ pub fn find_next_leader(bytes: [u8], from: Size) -> Size? {
   none
 }
 
+// This doesn't build the entries, since thousands of leaders can share one long directory.
 fn has_directory(bytes: [u8]) -> Bool {
   claim result == begins_with_directory(bytes)
 
-  _ = read_directory(bytes, read_header(bytes).base) catch _ { return false }
+  header = read_header(bytes) catch _ { return false }
+  listing = find_listing(bytes, header.base) else return false
+  for index in 0..listing.size / entry_size {
+    invariant every i in 0..index { is_readable_entry(entry_at(listing, i)) }
+
+    at = index * entry_size
+    prove listing[at..at + entry_size] == entry_at(listing, index)
+    if not can_read_entry(listing[at..at + entry_size]) { return false }
+  }
+
+  prove read_directory(bytes, header.base) returns entries and is_directory_of(bytes, entries)
   true
+}
+
+spec fn is_readable_entry(bytes: [u8]) -> Bool {
+  bytes.size == 12
+    and layout.is_tag(bytes[..3])
+    and bytes[3..7].parse_digits(10) is not none
+    and bytes[7..].parse_digits(10) is not none
+}
+
+fn can_read_entry(bytes: [u8]) -> Bool {
+  require bytes.size == entry_size
+  claim result == is_readable_entry(bytes)
+
+  bytes[..3].all(byte => byte.is_digit() or byte.is_letter())
+    and bytes[3..].all(byte => byte.is_digit())
 }
