@@ -3,8 +3,10 @@ must only panic explicitly
 import cli
 import file_details
 import io
-import ./convert { Tally }
+import ./counting { Tally, no_report_is_lost }
 import ./hidden_files { is_left_by_save }
+import ./marc_input
+import ./text_input
 
 // Converts MARC 21 records between ISO 2709 files and editable text, and repairs damaged ones.
 data Options { command: Command }
@@ -140,11 +142,11 @@ fn save_rejects<E>(rejects: Path?, fill: fn(fn([u8]) fails io.Error) fails E | i
 
 fn run(command: Command) -> Tally {
   claim if succeeds {
-    convert.from_marc returned result or convert.to_marc returned result
+    marc_input.convert returned result or text_input.convert returned result
   }
 
   // Only the repair command repairs.
-  claim before convert.from_marc(_, goal, _, _) { (goal is :repair) == (command is :repair(_)) }
+  claim before marc_input.convert(_, goal, _, _) { (goal is :repair) == (command is :repair(_)) }
 
   files = match command {
     :to_text(named) | :to_marc(named) | :repair(named) => named
@@ -157,24 +159,22 @@ fn run(command: Command) -> Tally {
   if rejects is some(path) { check_rejects(path, source, target) }
   io.save_or_print(target, write => {
     // The save only goes ahead if this succeeds, so never without a record to put in the file.
-    claim if succeeds { convert.Tally.keep.calls.size > 0 }
+    claim if succeeds { Tally.keep.calls.size > 0 }
 
     // Nor does it if any report or warning was lost.
-    claim if succeeds { convert.no_report_is_lost() }
+    claim if succeeds { no_report_is_lost() }
 
     // These are saved first, so that the output is never replaced if they can't be.
     save_rejects(rejects, set_aside => {
       // This save only goes ahead if the input had a record, and no report was lost.
-      claim if succeeds {
-        convert.Tally.keep.calls.size + convert.Tally.skip.calls.size > 0
-      }
+      claim if succeeds { Tally.keep.calls.size + Tally.skip.calls.size > 0 }
 
-      claim if succeeds { convert.no_report_is_lost() }
+      claim if succeeds { no_report_is_lost() }
 
       tally = match command {
-        :to_text(_) => convert.from_marc(edit input, :text, write, set_aside)
-        :to_marc(_) => convert.to_marc(edit input, write, set_aside)
-        :repair(_) => convert.from_marc(edit input, :repair, write, set_aside)
+        :to_text(_) => marc_input.convert(edit input, :text, write, set_aside)
+        :to_marc(_) => text_input.convert(edit input, write, set_aside)
+        :repair(_) => marc_input.convert(edit input, :repair, write, set_aside)
       }
 
       // Either a step before this one has failed, or the input is probably the wrong file.
