@@ -1,5 +1,6 @@
 // Reads ISO 2709 a record at a time, and turns each one into text, or repairs it.
 import io
+import ./boundaries
 import ./counting { Tally, no_report_is_lost }
 import ./iso2709
 import ./messages
@@ -128,50 +129,25 @@ fn unpack_record(
       and (Tally.keep called or Tally.skip(original: bytes[..result]) returned _)
   }
 
-  // A record that's accepted never has another one in the bytes after its fields.
-  claim if succeeds and iso2709.decode(bytes[..result]) returns decoded {
-    every at in 0..result {
-      not iso2709.has_record_after_fields(bytes[..result], decoded.record.fields.size, at)
-    }
-  }
-
-  // A good record is taken whole, or up to the first record that begins after its fields. A bad one
-  // never takes in a good one that follows it.
-  claim if succeeds {
-    if iso2709.decode(bytes) returns decoded {
-      count = decoded.record.fields.size
-      (result == bytes.size or iso2709.has_record_after_fields(bytes, count, result))
-        and every at in 0..result { not iso2709.has_record_after_fields(bytes, count, at) }
-    } else {
-      every at in 1..result { iso2709.decode(bytes[at..]) fails }
-    }
-  }
-
-  var size: Size = bytes.size
-  decoded = decode_first(bytes, edit size) catch damaged {
-    match goal {
-      :text => {
-        tally.report("byte {offset}", "skipped: {messages.damage(damaged)}")
-        tally.skip(bytes[..size], set_aside)
-      }
-      :repair => repair_record(edit tally, bytes[..size], offset, damaged, write, set_aside)
-    }
-
-    return size
-  }
-
-  match goal {
-    :text => {
+  found = boundaries.first_record(bytes)
+  match (found.state, goal) {
+    (:sound(decoded), :text) => {
       if decoded.unused_bytes > 0 {
         tally.report("byte {offset}", "warning: {messages.unused(decoded.unused_bytes)}")
       }
 
       tally.keep(notation.format(decoded.record), write)
     }
-    :repair => tally.keep(bytes[..size], write)
+    (:sound(_), :repair) => tally.keep(found.bytes, write)
+    (:damaged(damaged), :text) => {
+      tally.report("byte {offset}", "skipped: {messages.damage(damaged)}")
+      tally.skip(found.bytes, set_aside)
+    }
+    (:damaged(damaged), :repair) =>
+      repair_record(edit tally, found.bytes, offset, damaged, write, set_aside)
   }
 
-  size
+  found.bytes.size
 }
 
 // `damaged` is what the reader found wrong with `bytes`.
@@ -195,23 +171,4 @@ fn repair_record(
   tally.report("byte {offset}", messages.repaired(repaired))
   tally.keep(repaired.bytes, write)
   tally.repaired += 1
-}
-
-// A record that has lost its terminator runs into the next one, which may be fine. If so, this
-// lowers `size` to where that one begins.
-fn decode_first(bytes: [u8], edit size: Size) -> iso2709.Decoded {
-  // Many records may have run together, so all the rest is only tried if it could be one record.
-  if not iso2709.has_stated_length(bytes) {
-    size = iso2709.find_next_leader(bytes, 1) else bytes.size
-    return iso2709.decode(bytes[..size])
-  }
-
-  decoded = iso2709.decode(bytes) catch damaged {
-    size = iso2709.find_next_leader(bytes, 1) else fail damaged
-    return iso2709.decode(bytes[..size])
-  }
-
-  // A length that takes in the next record makes that one look like unused bytes.
-  size = iso2709.find_next_leader(bytes, decoded.fields_end) else return decoded
-  iso2709.decode(bytes[..size])
 }
