@@ -151,10 +151,7 @@ fn pack_record(
 
   parsed = notation.parse(lines) catch unreadable {
     for mistake in unreadable.mistakes {
-      tally.report(
-        "line {first_line + mistake.line}",
-        "skipped: {messages.mistake(mistake.problem)}",
-      )
+      tally.report("line {first_line + mistake.line}: skipped: {messages.mistake(mistake.problem)}")
     }
 
     tally.skip(as_read(lines, is_ended), set_aside)
@@ -163,7 +160,7 @@ fn pack_record(
 
   bytes = iso2709.encode(parsed) catch excess {
     line = if excess is :field(index, _) { first_line + 1 + index } else { first_line }
-    tally.report("line {line}", "skipped: {messages.too_long(parsed, excess)}")
+    tally.report("line {line}: skipped: {messages.too_long(parsed, excess)}")
     tally.skip(as_read(lines, is_ended), set_aside)
     return
   }
@@ -172,7 +169,7 @@ fn pack_record(
   for index, field in parsed.fields {
     has_line_feed = is_ended or index + 2 < lines.size
     if is_control(field.tag) and ends_with_space(lines[index + 1], has_line_feed) {
-      tally.report("line {first_line + 1 + index}", "warning: {messages.trimmed(field.tag)}")
+      tally.report("line {first_line + 1 + index}: warning: {messages.trimmed(field.tag)}")
     }
   }
 
