@@ -65,12 +65,9 @@ fn unpack_chunk(
     }
   }
 
-  // Each record is settled once, with its own bytes and outcome.
-  claim before Tally.settle(_, original, outcome) {
-    last unpack_record(found) returned unpacked
-      and original == found.bytes
-      and outcome == unpacked
-      and Tally.settle.calls.size == unpack_record.calls.size - 1
+  // Each record's outcome is settled, once.
+  claim before Tally.settle(_, outcome) {
+    last unpack_record returned outcome and Tally.settle.calls.size == unpack_record.calls.size - 1
   }
 
   claim if succeeds { tally.has_counted(old tally, first_record.calls.size) }
@@ -82,28 +79,29 @@ fn unpack_chunk(
     invariant unpack_record.calls.size == first_record.calls.size
 
     found = first_record(bytes[at..])
-    tally.settle(found.bytes, unpack_record(found, offset + at, goal), write, set_aside)
+    tally.settle(unpack_record(found, offset + at, goal), write, set_aside)
     at += found.bytes.size
   }
 }
 
 // `offset` is the record's position in the input.
 fn unpack_record(found: Found, offset: Int, goal: Goal) -> Outcome {
+  // A reject has the bytes that it came with, and so does a good record that `repair` passes on.
   claim if iso2709.decode(found.bytes) returns decoded {
-    match goal {
-      :text => result.fate is :converted(text) and text == notation.format(decoded.record).bytes
-      :repair => result.fate is :copied and result.reports.is_empty()
+    result.fate is :converted and match goal {
+      :text => result.bytes() == notation.format(decoded.record).bytes
+      :repair => result.bytes() == found.bytes and result.reports.is_empty()
     }
   } else if goal is :repair and repair.rebuild(found.bytes) returns repaired {
-    result.fate is :repaired(bytes) and bytes == repaired.bytes and not result.reports.is_empty()
+    result.fate is :repaired and result.bytes() == repaired.bytes and not result.reports.is_empty()
   } else {
-    result.fate is :skipped and not result.reports.is_empty()
+    result.fate is :skipped and result.bytes() == found.bytes and not result.reports.is_empty()
   }
 
   match (found.state, goal) {
     (:sound(decoded), :text) => as_text(decoded, offset)
-    (:sound(_), :repair) => Outcome { fate: :copied }
-    (:damaged(damaged), :text) => skipped(offset, messages.damage(damaged))
+    (:sound(_), :repair) => Outcome { fate: :converted, content: :borrowed(found.bytes) }
+    (:damaged(damaged), :text) => skipped(found.bytes, offset, messages.damage(damaged))
     (:damaged(damaged), :repair) => repair_record(found.bytes, offset, damaged)
   }
 }
@@ -114,22 +112,24 @@ fn as_text(decoded: iso2709.Decoded, offset: Int) -> Outcome {
     reports.push("byte {offset}: warning: {messages.unused(decoded.unused_bytes)}")
   }
 
-  Outcome { fate: :converted(notation.format(decoded.record).into_bytes()), reports }
+  text = notation.format(decoded.record)
+  Outcome { fate: :converted, content: :built(text.into_bytes()), reports }
 }
 
 // `damaged` is what the reader found wrong with `bytes`.
 fn repair_record(bytes: [u8], offset: Int, damaged: iso2709.Damaged) -> Outcome {
   repaired = repair.rebuild(bytes) catch obstacle {
-    return skipped(
-      offset,
-      "{messages.damage(damaged)}; not repaired: {messages.obstacle(obstacle)}",
-    )
+    reason = "{messages.damage(damaged)}; not repaired: {messages.obstacle(obstacle)}"
+    return skipped(bytes, offset, reason)
   }
 
   report = "byte {offset}: {messages.repaired(repaired)}"
-  Outcome { fate: :repaired(repaired.bytes), reports: [report] }
+  Outcome { fate: :repaired, content: :built(repaired.bytes), reports: [report] }
 }
 
-fn skipped(offset: Int, reason: Str) -> Outcome {
-  Outcome { fate: :skipped, reports: ["byte {offset}: skipped: {reason}"] }
+fn skipped(bytes: [u8], offset: Int, reason: Str) -> Outcome {
+  from bytes
+
+  report = "byte {offset}: skipped: {reason}"
+  Outcome { fate: :skipped, content: :borrowed(bytes), reports: [report] }
 }

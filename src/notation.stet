@@ -170,6 +170,12 @@ fn visible_part(line: [u8]) -> [u8] {
   rest.trim_end()
 }
 
+// In a control field each position has a meaning, so spaces that are ignored at the end of its line
+// may have been meant as blanks. A CR is only part of the line ending if an LF came after it.
+pub fn loses_last_spaces(tag: Tag, line: [u8], has_line_feed: Bool) -> Bool {
+  is_control(tag) and (line.ends_with(" ") or (has_line_feed and line.ends_with(" \r")))
+}
+
 pub fn is_blank(line: [u8]) -> Bool {
   claim result == is_white_space(unmarked(line))
 
@@ -209,8 +215,10 @@ fn is_leader_line(line: [u8]) -> Bool {
     or leader.slice(1, 6) is some(length) and length.all(byte => byte.is_digit())
 }
 
-// `lines` runs up to the next line that begins a record. If this succeeds, field i is on line
-// i + 1.
+// In a record that parses, the fields come straight after the leader, which is on line 0.
+pub fn line_of_field(index: Size) -> Int { index + 1 }
+
+// `lines` runs up to the next line that begins a record.
 pub fn parse(lines: [List<u8>]) -> Record {
   require lines.size > 0
   claim never panics

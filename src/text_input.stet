@@ -1,11 +1,11 @@
 // Reads text a record at a time, and packs each one as ISO 2709.
 import io
-import ./counting { Tally, no_report_is_lost }
+import ./counting { Outcome, Tally, no_report_is_lost }
 import ./iso2709
 import ./layout { fits, is_stored_in }
 import ./messages
 import ./notation
-import ./record { Record, is_control }
+import ./record { Record }
 
 // A well-formed record that goes to text and back has the same leader, and the same fields in
 // order.
@@ -19,6 +19,23 @@ pub proof fn comes_back_from_text(record: Record, bytes: [u8]) {
   notation.parsing_undoes_formatting(record)
 }
 
+// The lines of one record, without their LFs. `first_line` is a line number in the input, and only
+// the input's last line can have had no LF.
+data Passage { lines: List<List<u8>> = [], first_line: Size = 1, last_has_line_feed: Bool = true }
+
+fn Passage.has_line_feed(self, line: Int) -> Bool { line < @lines.size - 1 or @last_has_line_feed }
+
+fn Passage.as_read(self) -> List<u8> {
+  var bytes = @lines.join([u8('\n')])
+  if @last_has_line_feed { bytes.push('\n') }
+  bytes
+}
+
+// `line` is an index into the passage's lines.
+fn Passage.line_number(self, line: Size) -> Int { @first_line + line }
+
+spec fn Passage.next_line(self) -> Int { @first_line + @lines.size }
+
 spec fn lines_read() -> [[u8]] {
   io.Reader.read_until.calls.flat_map(call => if call.result is some(some(line)) {
     [line]
@@ -28,7 +45,7 @@ spec fn lines_read() -> [[u8]] {
 }
 
 spec fn is_packed(line: Int) -> Bool {
-  any pack_record(_, packed, first, _, _, _) returned _ { first <= line < first + packed.size }
+  any pack_record(passage) returned _ { passage.first_line <= line < passage.next_line() }
 }
 
 pub fn convert(
@@ -43,67 +60,70 @@ pub fn convert(
   }
 
   // A record gets its lines as they were read, with their number, and no line goes to two.
-  claim before pack_record(_, packed, first, _, _, _) {
-    1 <= first
-      and first - 1 + packed.size <= lines_read().size
-      and packed == lines_read()[first - 1..first - 1 + packed.size]
-      and every pack_record(_, earlier, start, _, _, _) returned _ { start + earlier.size <= first }
+  claim before pack_record(packed) {
+    1 <= packed.first_line
+      and packed.next_line() - 1 <= lines_read().size
+      and packed.lines == lines_read()[packed.first_line - 1..packed.next_line() - 1]
+      and every pack_record(earlier) returned _ { earlier.next_line() <= packed.first_line }
   }
 
   // It runs to the next line that begins a record, or to the end of the input.
-  claim before pack_record(_, packed, first, is_ended, _, _) {
-    (every at in 1..packed.size { not notation.begins_record(packed[at], packed[at - 1]) })
-      and if lines_read().get(first - 1 + packed.size) is some(next) {
-        notation.begins_record(next, packed[packed.size - 1]) and is_ended
+  claim before pack_record(packed) {
+    lines = packed.lines
+    (every at in 1..lines.size { not notation.begins_record(lines[at], lines[at - 1]) })
+      and if lines_read().get(packed.next_line() - 1) is some(next) {
+        notation.begins_record(next, lines[lines.size - 1]) and packed.last_has_line_feed
       } else {
         last io.Reader.read_until returned none
       }
   }
 
-  claim if succeeds {
-    result.converted == Tally.keep.calls.size
-      and result.skipped == Tally.skip.calls.size
-      and result.converted + result.skipped == pack_record.calls.size
+  // Each record's outcome is settled, once.
+  claim before Tally.settle(_, outcome) {
+    last pack_record returned outcome and Tally.settle.calls.size == pack_record.calls.size - 1
   }
 
+  claim if succeeds { result.has_counted(Tally {}, pack_record.calls.size) }
   claim if succeeds { no_report_is_lost() }
 
-  var tally = Tally {}, lines = List<List<u8>>(), first_line: Size = 1
-  var has_line_feed = true
+  var tally = Tally {}, passage = Passage {}, has_line_feed = true
   while read_line(edit input, edit has_line_feed) is some(line) {
-    invariant first_line >= 1 and first_line - 1 + lines.size == lines_read().size
-    invariant lines == lines_read()[first_line - 1..]
-    invariant every at in 1..lines.size { not notation.begins_record(lines[at], lines[at - 1]) }
-    invariant every at in 0..first_line - 1 {
+    invariant passage.first_line >= 1 and passage.next_line() - 1 == lines_read().size
+    invariant passage.lines == lines_read()[passage.first_line - 1..] and passage.last_has_line_feed
+    invariant every at in 1..passage.lines.size {
+      not notation.begins_record(passage.lines[at], passage.lines[at - 1])
+    }
+
+    invariant every at in 0..passage.first_line - 1 {
       notation.is_blank(lines_read()[at]) or is_packed(at + 1)
     }
 
-    invariant every pack_record(_, earlier, start, _, _, _) returned _ {
-      start + earlier.size <= first_line
+    invariant every pack_record(earlier) returned _ { earlier.next_line() <= passage.first_line }
+    invariant tally.has_counted(Tally {}, pack_record.calls.size)
+
+    if passage.lines.last() is some(above) and notation.begins_record(line, above) {
+      tally.settle(pack_record(passage), write, set_aside)
+      passage.first_line =
+        Size.of(passage.first_line + passage.lines.size) else panic("no input has 2^56 lines")
+      passage.lines.clear()
     }
 
-    invariant tally.converted == Tally.keep.calls.size
-      and tally.skipped == Tally.skip.calls.size
-      and tally.converted + tally.skipped == pack_record.calls.size
-
-    if lines.last() is some(above) and notation.begins_record(line, above) {
-      pack_record(edit tally, lines, first_line, true, write, set_aside)
-      first_line = Size.of(first_line + lines.size) else panic("no input has 2^56 lines")
-      lines.clear()
+    if passage.lines.is_empty() and notation.is_blank(line) {
+      passage.first_line += 1
+    } else {
+      passage.lines.push(line)
     }
-
-    if lines.is_empty() and notation.is_blank(line) { first_line += 1 } else { lines.push(line) }
   }
 
-  if not lines.is_empty() {
-    pack_record(edit tally, lines, first_line, has_line_feed, write, set_aside)
+  if not passage.lines.is_empty() {
+    passage.last_has_line_feed = has_line_feed
+    tally.settle(pack_record(passage), write, set_aside)
   }
 
   tally
 }
 
 // Unlike the reader's own `read_line`, this drops only the LF, and keeps a CR or a byte-order mark.
-// Only the input's last line can have no LF.
 fn read_line(edit input: io.Reader, edit has_line_feed: Bool) -> List<u8>? {
   offset = input.position()
   line = try input.read_until('\n')
@@ -111,77 +131,43 @@ fn read_line(edit input: io.Reader, edit has_line_feed: Bool) -> List<u8>? {
   line
 }
 
-// `is_ended` is true if the last of the lines had an LF, as all the others did.
-fn pack_record(
-  edit tally: Tally,
-  lines: [List<u8>],
-  first_line: Size,
-  is_ended: Bool,
-  write: fn([u8]) fails io.Error,
-  set_aside: fn([u8]) fails io.Error,
-) {
-  require lines.size > 0
-  claim if succeeds {
-    tally.converted == old tally.converted + Tally.keep.calls.size
-      and tally.skipped == old tally.skipped + Tally.skip.calls.size
-      and tally.converted + tally.skipped == old tally.converted + old tally.skipped + 1
+fn pack_record(passage: Passage) -> Outcome {
+  require passage.lines.size > 0
+
+  // It's written if it parses and fits. Otherwise it's reported, and rejected with the bytes that
+  // it came with.
+  claim if notation.parse(passage.lines) returns record and fits(record) {
+    result.fate is :converted and is_stored_in(record, result.bytes())
+  } else {
+    ending: [u8] = if passage.last_has_line_feed { [0x0a] } else { [] }
+    result.fate is :skipped
+      and result.bytes() == passage.lines.join([0x0a]) + ending
+      and not result.reports.is_empty()
   }
 
-  // It's written if it parses and fits. Otherwise it's reported, and none of it is written.
-  claim if succeeds {
-    if notation.parse(lines) returns record and fits(record) {
-      (any Tally.keep(_, written, _) returned _ { is_stored_in(record, written) })
-        and Tally.keep.calls.size == 1
-        and tally.converted == old tally.converted + 1
-        and tally.skipped == old tally.skipped
-    } else {
-      Stderr.write returned :done
-        and Tally.keep never called
-        and tally.converted == old tally.converted
-        and tally.skipped == old tally.skipped + 1
+  record = notation.parse(passage.lines) catch unreadable {
+    return skipped(passage, unreadable.mistakes.map(mistake => {
+      "line {passage.line_number(mistake.line)}: skipped: {messages.mistake(mistake.problem)}"
+    }))
+  }
+
+  bytes = iso2709.encode(record) catch excess {
+    line = if excess is :field(index, _) { notation.line_of_field(index) } else { 0 }
+    report = "line {passage.line_number(line)}: skipped: {messages.too_long(record, excess)}"
+    return skipped(passage, [report])
+  }
+
+  var reports = List<Text>()
+  for index, field in record.fields {
+    line = notation.line_of_field(index)
+    if notation.loses_last_spaces(field.tag, passage.lines[line], passage.has_line_feed(line)) {
+      reports.push("line {passage.line_number(line)}: warning: {messages.trimmed(field.tag)}")
     }
   }
 
-  // It goes to the output or the rejects, never both, and a reject has the bytes that it came with.
-  claim if succeeds { Tally.keep.calls.size + Tally.skip.calls.size == 1 }
-
-  claim before Tally.skip(_, original, _) {
-    original == lines.join([0x0a]) + if is_ended { [0x0a] } else { [] }
-  }
-
-  parsed = notation.parse(lines) catch unreadable {
-    for mistake in unreadable.mistakes {
-      tally.report("line {first_line + mistake.line}: skipped: {messages.mistake(mistake.problem)}")
-    }
-
-    tally.skip(as_read(lines, is_ended), set_aside)
-    return
-  }
-
-  bytes = iso2709.encode(parsed) catch excess {
-    line = if excess is :field(index, _) { first_line + 1 + index } else { first_line }
-    tally.report("line {line}: skipped: {messages.too_long(parsed, excess)}")
-    tally.skip(as_read(lines, is_ended), set_aside)
-    return
-  }
-
-  // The ends of lines are ignored, but in a control field each position has a meaning.
-  for index, field in parsed.fields {
-    has_line_feed = is_ended or index + 2 < lines.size
-    if is_control(field.tag) and ends_with_space(lines[index + 1], has_line_feed) {
-      tally.report("line {first_line + 1 + index}: warning: {messages.trimmed(field.tag)}")
-    }
-  }
-
-  tally.keep(bytes, write)
+  Outcome { fate: :converted, content: :built(bytes), reports }
 }
 
-fn as_read(lines: [List<u8>], is_ended: Bool) -> List<u8> {
-  var bytes = lines.join([u8('\n')])
-  if is_ended { bytes.push('\n') }
-  bytes
-}
-
-fn ends_with_space(line: [u8], has_line_feed: Bool) -> Bool {
-  line.ends_with(" ") or (has_line_feed and line.ends_with(" \r"))
+fn skipped(passage: Passage, take reports: List<Text>) -> Outcome {
+  Outcome { fate: :skipped, content: :built(passage.as_read()), reports }
 }
