@@ -1,10 +1,9 @@
 must only panic explicitly
 
 import cli
-import file_details
 import io
+import ./clashes { Clash, check_output, check_save }
 import ./counting { Tally, no_report_is_lost }
-import ./hidden_files { is_left_by_save }
 import ./marc_input
 import ./text_input
 
@@ -31,15 +30,8 @@ Files is cli.Cli {
 const not_converted: u8 = 1
 const could_not_run: u8 = 2
 
-type Stop =
-  | output_is_input
-  | errors_go_to_input
-  | errors_go_to_output
-  | rejects_replace(Text)
-  | save_deletes_input(Text)
-  | no_records
-  | nothing_converted
-  | only_rejects
+// Why a run that could read its input saves no output.
+type Stop = no_records | nothing_converted | only_rejects
 
 // The only way that a file is changed is by an all-or-nothing save of the output or the rejects,
 // once the input has been checked against that same path. The output is saved at most once.
@@ -51,84 +43,24 @@ claim before io.save_or_print(saved, _) {
 
 // `save_or_print` calls this too, for the output.
 claim before io.save_with(saved, _, _) {
-  check_rejects(rejects: saved) returned _ or open_input(target: some(saved)) returned _
+  check_save(:rejects, saved) returned _ or open_input(target: some(saved)) returned _
 }
 
-claim before check_rejects(_, source, target) { open_input(source, target) returned _ }
+// The checks are all made against the input that's opened.
+claim before open_input(source, target) { check_output(source, target) returned _ }
 
-const standard_input: Path = "/dev/stdin"
-const standard_output: Path = "/dev/stdout"
-const standard_error: Path = "/dev/stderr"
-
-// A terminal or a socket can be both the input and the output, so only a regular file counts.
-fn are_one_file(source: Path, target: Path) -> Bool {
-  output = io.stat(target) else return false
-  output.kind is :file and io.stat(source) is some(input) and input.is_same_file(output)
+claim before check_save(role, _, source, target) {
+  role is :output or open_input(source, target) returned _
 }
 
-// Fails if the input is the output or standard error, even through a link or as in `< a.mrc` or
-// `>> a.mrc`. So too if saving the output would replace the reports, or delete the input.
+// A redirected input can only be opened once, so its own check has to be made here.
 fn open_input(source: Path?, target: Path?) -> io.Reader {
-  claim if succeeds {
-    are_one_file(source else standard_input, target else standard_output) returned false
-      and are_one_file(source else standard_input, standard_error) returned false
+  if source is none and target is some(output) and io.open_stdin() is some(redirected) {
+    clashes.check_redirected_input(redirected, output)
+    return redirected.into_reader()
   }
 
-  claim if succeeds and target is some(output) {
-    are_one_file(standard_error, output) returned false
-      and is_left_by_save(source else standard_input, output) returned false
-  }
-
-  if are_one_file(source else standard_input, standard_error) { fail Stop.errors_go_to_input }
-  if are_one_file(source else standard_input, target else standard_output) {
-    fail Stop.output_is_input
-  }
-
-  output = target else return io.reader_or_stdin(source)
-  if are_one_file(standard_error, output) { fail Stop.errors_go_to_output }
-  if is_left_by_save(source else standard_input, output) { fail Stop.save_deletes_input("output") }
-  if source is some(path) {
-    if io.is_same_file(path, output) { fail Stop.output_is_input }
-    return io.reader(path)
-  }
-
-  redirected = io.open_stdin() else return io.stdin()
-  if io.stat(output) is some(existing) and existing.is_same_file(redirected.stat()) {
-    fail Stop.output_is_input
-  }
-
-  redirected.into_reader()
-}
-
-// True if saving to either path would create the same new file.
-fn are_one_new_file(first: Path, second: Path) -> Bool {
-  if io.stat(first) is not none or io.stat(second) is not none { return false }
-
-  // A save follows a link that leads to nothing yet, and `is_within` doesn't.
-  (one, other) = (file_details.resolve_link(first), file_details.resolve_link(second))
-  io.is_within(one, other) and io.is_within(other, one)
-}
-
-// Fails if saving the rejects would replace the input, the output or the reports, or delete the
-// input.
-fn check_rejects(rejects: Path, source: Path?, target: Path?) {
-  claim if succeeds {
-    are_one_file(source else standard_input, rejects) returned false
-      and are_one_file(target else standard_output, rejects) returned false
-      and are_one_file(standard_error, rejects) returned false
-      and is_left_by_save(source else standard_input, rejects) returned false
-  }
-
-  if are_one_file(source else standard_input, rejects) { fail Stop.rejects_replace("input") }
-  if are_one_file(target else standard_output, rejects)
-      or (target is some(output) and are_one_new_file(output, rejects)) {
-    fail Stop.rejects_replace("output")
-  }
-
-  if are_one_file(standard_error, rejects) { fail Stop.rejects_replace("reports") }
-  if is_left_by_save(source else standard_input, rejects) {
-    fail Stop.save_deletes_input("rejects")
-  }
+  io.reader_or_stdin(source)
 }
 
 // Like `io.save_with`, but with no path the rejects are dropped.
@@ -155,8 +87,9 @@ fn run(command: Command) -> Tally {
   source = files.input?.path()
   target = files.output?.path()
   rejects = files.rejects?.path()
+  check_output(source, target)
   var input = open_input(source, target), tally = Tally {}
-  if rejects is some(path) { check_rejects(path, source, target) }
+  if rejects is some(path) { check_save(:rejects, path, source, target) }
   io.save_or_print(target, write => {
     // The save only goes ahead if this succeeds, so never without a record to put in the file.
     claim if succeeds { Tally.keep.calls.size > 0 }
@@ -198,15 +131,12 @@ fn main() -> u8 {
   options = cli.read<Options>("marc") catch e { return cli.report(e) }
   tally = run(options.command) catch e {
     return match e {
-      Stop(:output_is_input) => io.report(could_not_run, "marc: the output would replace the input")
-      Stop(:errors_go_to_input) => could_not_run  // A message would go there too.
-      Stop(:errors_go_to_output) =>
-        io.report(could_not_run, "marc: the output would replace the reports")
-      Stop(:rejects_replace(other)) =>
-        io.report(could_not_run, "marc: the rejects would replace the {other}")
-      Stop(:save_deletes_input(saved)) => io.report(
+      Clash(:replaces(:reports, :input)) => could_not_run  // A message would go there too.
+      Clash(:replaces(written, other)) =>
+        io.report(could_not_run, "marc: the {written.name} would replace the {other.name}")
+      Clash(:deletes_input(saved)) => io.report(
         could_not_run,
-        "marc: saving the {saved} would delete the input, so save to another name",
+        "marc: saving the {saved.name} would delete the input, so save to another name",
       )
       Stop(:no_records) =>
         io.report(not_converted, "marc: the input has no records, so nothing was written")
