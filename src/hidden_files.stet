@@ -1,5 +1,10 @@
 // A save writes to a hidden file, such as .k.mrc.e097f2805e1806f0.saving~ for k.mrc, and renames
 // it. A run that's stopped leaves that behind, and the next save of k.mrc begins by deleting it.
+//
+// That name is the standard library's choice, and it doesn't promise to keep it. This module spells
+// it out, and also calls FileInfo's operations directly, which is experimental. So a new version of
+// Stet could break either. test/stopped.py would show that, since it kills real saves and gives the
+// tool whatever they leave.
 import file_details
 import file_trees
 import io
