@@ -40,15 +40,15 @@ pub fn mistake(problem: notation.Problem) -> Text {
   match problem {
     :no_leader => "a record has to begin with LEADER, a space and its leader"
     :leader(flaw) => "the leader {flaw.message}"
-    :after_blank_line => "only a LEADER line can follow a blank line"
-    :doubtful_leader =>
+    :doubtful_start(:after_blank_line) => "only a LEADER line can follow a blank line"
+    :doubtful_start(:resembles_leader_line) =>
       "the line isn't a field or a valid LEADER line, so it's taken for part of the record above"
     :not_utf8 => "the line isn't valid UTF-8"
     :line_ending => `the line has a line ending inside it that isn't LF or CR LF (to keep one in a value, write its number, as in {U+000D})`
     :raw_filler => `the line has a NUL or Ctrl-Z in it, so text may have been lost (to keep one in a value, write {U+0000} or {U+001A})`
     :no_tag => "a field has to begin with a tag of three letters or digits, and a space"
-    :joined_leader_start(tag) => "field {tag} seems to have a LEADER line joined to it (if that's part of the field, write the space after LEADER as \{space})"
-    :joined_leader_ending(tag) => "field {tag} seems to have a LEADER line joined to its end (if that's part of the field, write its last 0 as \{U+0030})"
+    :joined_start(tag) => "field {tag} seems to have a LEADER line joined to it (if that's part of the field, write the space after LEADER as \{space})"
+    :joined_ending(tag) => "field {tag} seems to have a LEADER line joined to its end (if that's part of the field, write its last 0 as \{U+0030})"
     :escape => `a { doesn't begin a known escape (write {lcub} for a brace)`
     :stray_dollar(tag) => "field {tag} has a $ that isn't a label like ' $a ' in a data field (write \{dollar} for a dollar sign)"
     :raw_delimiter(tag) =>

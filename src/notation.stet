@@ -6,7 +6,7 @@
 //
 // The spaces around each subfield's label are required, so that a price such as $12.99 is refused
 // and isn't taken for subfield 1.
-part proofs/notation
+part leader_lines, proofs/notation
 
 import ./escapes {
   add_escaped, escaped_is_tidy, escaped_reads_back, is_one_line, is_tidy, unescape, with_escapes,
@@ -59,8 +59,8 @@ fn add_value(edit out: Text, field: Field) {
 
   start = out.size
   add_content(edit out, field)
-  escape_leader_spaces(edit out, start)
-  escape_leader_ending(edit out, start)
+  escape_joined_starts(edit out, start)
+  escape_joined_ending(edit out, start)
 }
 
 // A control field is all coded data. In a data field, that's just the indicators.
@@ -81,70 +81,16 @@ fn add_content(edit out: Text, field: Field) {
   }
 }
 
-fn escape_leader_spaces(edit out: Text, start: Size) {
-  require start <= out.size
-  claim out.bytes == (old out).bytes[..start] + without_leader_spaces((old out).bytes[start..])
-
-  var from: Size = start
-  while find_leader_space(out.bytes[from..]) is some(at) {
-    invariant out.bytes[..from] + without_leader_spaces(out.bytes[from..])
-      == (old out).bytes[..start] + without_leader_spaces((old out).bytes[start..])
-
-    out.replace_range(from + at, from + at + 1, `{space}`)
-    from += at + `{space}`.size
-  }
-}
-
-fn escape_leader_ending(edit out: Text, start: Size) {
-  require start <= out.size
-  claim out.bytes == (old out).bytes[..start] + unlike_a_leader((old out).bytes[start..])
-
-  if ends_like_a_leader(out.bytes[start..]) {
-    out.truncate(out.size - 1)
-    out.add(`{U+0030}`)
-  }
-}
-
-// A record runs into the line above it if that has no line ending, as after `cat a.txt b.txt`. This
-// finds the first space that has LEADER before it, and five digits after it.
-fn find_leader_space(text: [u8]) -> Size? {
-  claim if result is some(at) { is_leader_space(text, at) }
-  claim every at in 0..(result else text.size) { not is_leader_space(text, at) }
-
-  prove every at in 0..text.size {
-    if is_leader_space(text, at) { appears_at(text, leader_word, at - 6) }
-  }
-
-  first_word = try text.find_bytes(leader_word)  // Few lines have it, and this is much quicker.
-  for at in first_word + leader_word.size..text.size - 5 {
-    if text[..at].ends_with(leader_word)
-        and text[at] == ' '
-        and text[at + 1..at + 6].all(byte => byte.is_digit()) {
-      return at
-    }
-  }
-
-  none
-}
-
-// A joined LEADER line whose length is mistyped still ends as a leader does.
-fn ends_like_a_leader(text: [u8]) -> Bool {
-  claim result == has_leader_ending(text)
-
-  text.ends_with("4500") and text.contains("{leader_word} ")
-}
-
 pub type Problem =
   | no_leader
   | leader(Flaw)
-  | after_blank_line
-  | doubtful_leader
+  | doubtful_start(Doubt)
   | not_utf8
   | line_ending
   | raw_filler
   | no_tag
-  | joined_leader_start(Tag)
-  | joined_leader_ending(Tag)
+  | joined_start(Tag)
+  | joined_ending(Tag)
   | escape
   | stray_dollar(Tag)
   | raw_delimiter(Tag)
@@ -190,31 +136,6 @@ spec fn is_white_space(bytes: [u8]) -> Bool {
   every byte in bytes { byte is ' ' | '\t' | '\n' | '\r' | 0x0c }
 }
 
-// A value that has wrapped can look like a mistyped LEADER line, but never has a blank line above
-// it. Taking it for one would cut its record in half.
-pub fn begins_record(line: [u8], above: [u8]) -> Bool {
-  claim result
-    == (is_leader_line(line) and (is_blank(above) or parse_leader(visible_part(line)) succeeds))
-
-  if not is_leader_line(line) { return false }
-  if is_blank(above) { return true }
-  _ = parse_leader(visible_part(line)) catch _ { return false }
-  true
-}
-
-// One end of a leader has to follow the word. Either will do, so that it can have a slip in it.
-fn is_leader_line(line: [u8]) -> Bool {
-  spec text = unmarked(line).trim_end()
-  claim result
-    == (text.starts_with("LEADER")
-      and (text.ends_with("4500")
-        or (text.size >= 12 and every byte in text[7..12] { byte is '0'..='9' })))
-
-  leader = visible_part(line).strip_prefix(leader_word) else return false
-  leader.ends_with("4500")
-    or leader.slice(1, 6) is some(length) and length.all(byte => byte.is_digit())
-}
-
 // In a record that parses, the fields come straight after the leader, which is on line 0.
 pub fn line_of_field(index: Size) -> Int { index + 1 }
 
@@ -245,7 +166,8 @@ pub fn parse(lines: [List<u8>]) -> Record {
   // A refusal has a reason, and names each line that could be the start of another record.
   claim if fails unreadable { not unreadable.mistakes.is_empty() }
   claim every line in 1..lines.size {
-    if is_leader_line(lines[line]) or (is_blank(lines[line - 1]) and not is_blank(lines[line])) {
+    if resembles_leader_line(lines[line])
+        or (is_blank(lines[line - 1]) and not is_blank(lines[line])) {
       fails unreadable and unreadable.mistakes.any(mistake => mistake.line == line)
     }
   }
@@ -258,7 +180,7 @@ pub fn parse(lines: [List<u8>]) -> Record {
 
   prove every record: Record {
     if lines == lines_of(record) {
-      every line in 1..lines.size { not is_leader_line(lines[line]) }
+      every line in 1..lines.size { not resembles_leader_line(lines[line]) }
     }
   } by {
     lines_are_plain(record)
@@ -268,7 +190,7 @@ pub fn parse(lines: [List<u8>]) -> Record {
 
   leader = parse_leader(visible_part(lines[0])) catch problem {
     var mistakes: List<Mistake> = [Mistake { line: 0, problem }]
-    add_lost_leaders(edit mistakes, lines)
+    add_doubtful_starts(edit mistakes, lines)
     fail Unreadable { mistakes }
   }
 
@@ -281,7 +203,7 @@ pub fn parse(lines: [List<u8>]) -> Record {
     }
 
     invariant every i in 1..line { is_blank(lines[i]) or not is_blank(lines[i - 1]) }
-    invariant every i in 1..line { not is_leader_line(lines[i]) }
+    invariant every i in 1..line { not resembles_leader_line(lines[i]) }
     invariant if mistakes.is_empty() {
       fields.size < line and every i in 1..line {
         if fields.get(i - 1) is some(field) {
@@ -294,10 +216,9 @@ pub fn parse(lines: [List<u8>]) -> Record {
 
     if is_blank(lines[line]) { continue }
 
-    // Either this record has a slip, or the next one has lost its leader. A wrong guess would cut a
-    // record short or merge two.
-    if is_blank(lines[line - 1]) or is_leader_line(lines[line]) {
-      add_lost_leaders(edit mistakes, lines)
+    // The lines from here on may be another record's, so their other mistakes aren't looked for.
+    if doubtful_start(lines[line], lines[line - 1]) is not none {
+      add_doubtful_starts(edit mistakes, lines)
       break
     }
 
@@ -309,17 +230,6 @@ pub fn parse(lines: [List<u8>]) -> Record {
 
   if not mistakes.is_empty() { fail Unreadable { mistakes } }
   Record { leader, fields }
-}
-
-// Each line that may have been meant to begin a record gets a report of its own.
-fn add_lost_leaders(edit mistakes: List<Mistake>, lines: [List<u8>]) {
-  for line in 1..lines.size {
-    if is_blank(lines[line - 1]) and not is_blank(lines[line]) {
-      mistakes.push(Mistake { line, problem: :after_blank_line })
-    } else if is_leader_line(lines[line]) {
-      mistakes.push(Mistake { line, problem: :doubtful_leader })
-    }
-  }
 }
 
 pub proof fn parsing_undoes_formatting(record: Record) {
@@ -355,7 +265,7 @@ fn parse_leader(line: [u8]) -> Leader {
 
 fn parse_field(leader: Leader, line: [u8]) -> Field {
   claim if succeeds { is_one_line(line) }
-  claim if line.has(0) or line.has(0x1a) or has_leader_space(line) { fails }
+  claim if line.has(0) or line.has(0x1a) or has_joined_start(line) { fails }
   claim every field: Field {
     if line == field_text(field) and leader.can_hold(field.content) { succeeds and result == field }
   } by {
@@ -373,13 +283,13 @@ fn parse_field(leader: Leader, line: [u8]) -> Field {
   tag = parse_tag(name) else fail Problem.no_tag
   spelled = rest else ""
   prove every at in 0..line.size {
-    is_leader_space(line, at) == is_leader_space(spelled, at - 4)
+    is_joined_start(line, at) == is_joined_start(spelled, at - 4)
   } by {
-    tag_has_no_leader_space(line, spelled, at)
+    tag_has_no_joined_start(line, spelled, at)
   }
 
-  if find_leader_space(spelled) is not none { fail Problem.joined_leader_start(tag) }
-  if ends_like_a_leader(spelled) { fail Problem.joined_leader_ending(tag) }
+  if find_joined_start(spelled) is not none { fail Problem.joined_start(tag) }
+  if has_joined_ending(spelled) { fail Problem.joined_ending(tag) }
   content = parse_content(tag, spelled.split('$').list())
   Field(leader, tag, content) catch flaw { fail Problem.field(tag, flaw) }
 }

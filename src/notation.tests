@@ -104,22 +104,27 @@ test "every line with a mistake is reported" {
 }
 
 test "a blank line neither cuts a record short nor merges two" {
-  expect mistakes_in(leader_line + "001 a\n\n001 b\n003 c\n") == [(3, :after_blank_line)]
+  expect mistakes_in(leader_line + "001 a\n\n001 b\n003 c\n")
+    == [(3, :doubtful_start(:after_blank_line))]
 }
 
 test "every record that has lost its leader is reported, even below a bad one" {
   lost = "001 a\n\nleader 0\n001 b\n\n\n001 c\n"
-  expect mistakes_in(leader_line + lost) == [(3, :after_blank_line), (7, :after_blank_line)]
-  expect mistakes_in("LEADER 0\n" + lost)
-    == [(0, :leader(:leader_length)), (3, :after_blank_line), (7, :after_blank_line)]
+  expect mistakes_in(leader_line + lost)
+    == [(3, :doubtful_start(:after_blank_line)), (7, :doubtful_start(:after_blank_line))]
+  expect mistakes_in("LEADER 0\n" + lost) == [
+    (0, :leader(:leader_length)),
+    (3, :doubtful_start(:after_blank_line)),
+    (7, :doubtful_start(:after_blank_line)),
+  ]
 }
 
 test "every mistyped LEADER line is reported, even below another" {
   lost = "001 a\nLEADER 00000\n001 b\n\n001 c\nLEADER 4500\n"
   below: List<(Size, Problem)> = [
-    (2, :doubtful_leader),
-    (5, :after_blank_line),
-    (6, :doubtful_leader),
+    (2, :doubtful_start(:resembles_leader_line)),
+    (5, :doubtful_start(:after_blank_line)),
+    (6, :doubtful_start(:resembles_leader_line)),
   ]
   expect mistakes_in(leader_line + lost) == below
   expect mistakes_in("LEADER 00000\n" + lost)[1..] == below

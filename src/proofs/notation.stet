@@ -20,45 +20,43 @@ spec fn field_text(field: Field) -> [u8] {
 }
 
 spec fn value_text(content: [u8]) -> [u8] {
-  unlike_a_leader(without_leader_spaces(content_text(content)))
+  without_joined_ending(without_joined_starts(content_text(content)))
 }
 
-spec fn is_leader_space(text: [u8], at: Int) -> Bool {
+spec fn is_joined_start(text: [u8], at: Int) -> Bool {
   6 <= at < text.size - 5
     and text[at - 6..at + 1] == "LEADER ".bytes
     and every i in at + 1..at + 6 { text[i] is '0'..='9' }
 }
 
-spec fn has_leader_space(text: [u8]) -> Bool {
-  any at in 0..text.size { is_leader_space(text, at) }
+spec fn has_joined_start(text: [u8]) -> Bool {
+  any at in 0..text.size { is_joined_start(text, at) }
 }
 
 // Returns `limit` if there's none before that.
-spec fn first_leader_space(text: [u8], limit: Int) -> Int {
-  claim 0 <= result <= max(limit, 0) and (result >= limit or is_leader_space(text, result))
-  claim every at in 0..result { not is_leader_space(text, at) }
+spec fn first_joined_start(text: [u8], limit: Int) -> Int {
+  claim 0 <= result <= max(limit, 0) and (result >= limit or is_joined_start(text, result))
+  claim every at in 0..result { not is_joined_start(text, at) }
 
   if limit <= 0 { return 0 }
-  earlier = first_leader_space(text, limit - 1)
-  if is_leader_space(text, earlier) { earlier } else { limit }
+  earlier = first_joined_start(text, limit - 1)
+  if is_joined_start(text, earlier) { earlier } else { limit }
 }
 
-spec fn without_leader_spaces(text: [u8]) -> [u8] {
+spec fn without_joined_starts(text: [u8]) -> [u8] {
   decreases text.size
 
-  at = first_leader_space(text, text.size)
+  at = first_joined_start(text, text.size)
   if at == text.size { return text }
-  text[..at] + `{space}`.bytes + without_leader_spaces(text[at + 1..])
+  text[..at] + `{space}`.bytes + without_joined_starts(text[at + 1..])
 }
 
-spec fn has_leader_ending(text: [u8]) -> Bool {
-  text.ends_with("4500") and text.contains("LEADER ")
-}
+spec fn is_joined_ending(text: [u8]) -> Bool { text.ends_with("4500") and text.contains("LEADER ") }
 
-spec fn unlike_a_leader(text: [u8]) -> [u8] {
-  claim not has_leader_ending(result)
+spec fn without_joined_ending(text: [u8]) -> [u8] {
+  claim not is_joined_ending(result)
 
-  if has_leader_ending(text) { text[..text.size - 1] + `{U+0030}`.bytes } else { text }
+  if is_joined_ending(text) { text[..text.size - 1] + `{U+0030}`.bytes } else { text }
 }
 
 spec fn content_text(content: [u8]) -> [u8] {
@@ -127,15 +125,15 @@ proof fn field_text_is_tidy(field: Field) {
   escaped_is_tidy(parts[0], :coded)
   labels_are_tidy(parts[1..])
   spaces_are_tidy(content_text(field.content))
-  ending_is_tidy(without_leader_spaces(content_text(field.content)))
+  ending_is_tidy(without_joined_starts(content_text(field.content)))
 }
 
 proof fn spaces_are_tidy(text: [u8]) {
   require is_tidy(text)
   decreases text.size
-  claim is_tidy(without_leader_spaces(text)) and without_leader_spaces(text).size >= text.size
+  claim is_tidy(without_joined_starts(text)) and without_joined_starts(text).size >= text.size
 
-  at = first_leader_space(text, text.size)
+  at = first_joined_start(text, text.size)
   if at < text.size {
     spaces_are_tidy(text[at + 1..])
     utf8_join(text[..at], `{space}`.bytes)
@@ -144,7 +142,7 @@ proof fn spaces_are_tidy(text: [u8]) {
 
 proof fn ending_is_tidy(text: [u8]) {
   require is_tidy(text)
-  claim is_tidy(unlike_a_leader(text))
+  claim is_tidy(without_joined_ending(text))
 }
 
 proof fn labels_are_tidy(subfields: [[u8]]) {
@@ -200,44 +198,44 @@ spec fn reads_as_parts(text: [u8], parts: [[u8]]) -> Bool {
 proof fn value_reads_back(field: Field) {
   spec parts = field.content.bytes.parts(0x1f)
   claim reads_as_parts(value_text(field.content), parts)
-  claim not has_leader_space(value_text(field.content))
+  claim not has_joined_start(value_text(field.content))
 
   text = content_text(field.content)
   content_reads_back(field)
   spaces_read_back([], text, parts)
-  ending_reads_back(without_leader_spaces(text), parts)
-  no_leader_space_is_left(text)
+  ending_reads_back(without_joined_starts(text), parts)
+  no_joined_start_is_left(text)
 }
 
 // A tag is too short to be the word LEADER, so only what follows it has to be searched.
-proof fn tag_has_no_leader_space(line: [u8], value: [u8], at: Int) {
+proof fn tag_has_no_joined_start(line: [u8], value: [u8], at: Int) {
   require if line.size > 3 { line[3] == ' ' and value == line[4..] } else { value.size == 0 }
-  claim is_leader_space(line, at) == is_leader_space(value, at - 4)
+  claim is_joined_start(line, at) == is_joined_start(value, at - 4)
 }
 
-proof fn no_leader_space_is_left(text: [u8]) {
+proof fn no_joined_start_is_left(text: [u8]) {
   decreases text.size
-  claim not has_leader_space(without_leader_spaces(text))
+  claim not has_joined_start(without_joined_starts(text))
 
-  at = first_leader_space(text, text.size)
+  at = first_joined_start(text, text.size)
   if at < text.size {
-    no_leader_space_is_left(text[at + 1..])
-    escape_adds_no_leader_space(text, at, `{space}`.bytes, without_leader_spaces(text[at + 1..]))
+    no_joined_start_is_left(text[at + 1..])
+    escape_adds_no_joined_start(text, at, `{space}`.bytes, without_joined_starts(text[at + 1..]))
   }
 }
 
 // The start of a LEADER line has no braces, so it can't reach into an escape from either side.
-proof fn escape_adds_no_leader_space(text: [u8], cut: Int, escape: [u8], tail: [u8]) {
-  require 0 <= cut <= text.size, every at in 0..cut { not is_leader_space(text, at) }
+proof fn escape_adds_no_joined_start(text: [u8], cut: Int, escape: [u8], tail: [u8]) {
+  require 0 <= cut <= text.size, every at in 0..cut { not is_joined_start(text, at) }
   require 2 <= escape.size <= 8, escape[0] == '{', escape[escape.size - 1] == '}'
-  require not has_leader_space(tail)
+  require not has_joined_start(tail)
 
   spec joined = text[..cut] + escape + tail
-  claim not has_leader_space(joined)
+  claim not has_joined_start(joined)
 
-  prove every at in 0..joined.size { not is_leader_space(joined, at) } by {
+  prove every at in 0..joined.size { not is_joined_start(joined, at) } by {
     prove if at - 6 >= cut + escape.size {
-      is_leader_space(joined, at) == is_leader_space(tail, at - cut - escape.size)
+      is_joined_start(joined, at) == is_joined_start(tail, at - cut - escape.size)
     }
   }
 }
@@ -245,9 +243,9 @@ proof fn escape_adds_no_leader_space(text: [u8], cut: Int, escape: [u8], tail: [
 proof fn spaces_read_back(head: [u8], text: [u8], parts: [[u8]]) {
   require reads_as_parts(head + text, parts)
   decreases text.size
-  claim reads_as_parts(head + without_leader_spaces(text), parts)
+  claim reads_as_parts(head + without_joined_starts(text), parts)
 
-  at = first_leader_space(text, text.size)
+  at = first_joined_start(text, text.size)
   if at < text.size {
     (before, after) = (head + text[..at], text[at + 1..])
     space_reads_back(before, after, parts)
@@ -288,9 +286,9 @@ proof fn middle_part_joins(head: [u8], middle: [u8], tail: [u8]) {
 // Escaping the last digit changes only the last part's spelling, and not what it says.
 proof fn ending_reads_back(text: [u8], parts: [[u8]]) {
   require reads_as_parts(text, parts)
-  claim reads_as_parts(unlike_a_leader(text), parts)
+  claim reads_as_parts(without_joined_ending(text), parts)
 
-  if has_leader_ending(text) {
+  if is_joined_ending(text) {
     head = text[..text.size - 1]
     last_part_grows(head, ['0'])
     last_part_grows(head, `{U+0030}`.bytes)
