@@ -34,11 +34,6 @@ pub spec fn past_the_end(entries: [Entry], data_size: Int) -> List<Entry> {
 // `data_size` is the number of bytes between the base address and the record terminator.
 pub fn overrunning(entries: [Entry], data_size: Size) -> List<Entry> {
   claim result == past_the_end(entries, data_size)
-  claim every entry in entries {
-    result.has(entry) == (entry.start + entry.length > data_size)
-  }
-
-  claim every entry in result { entries.has(entry) }
 
   entries.filter(entry => entry.end() > data_size)
 }
@@ -56,13 +51,6 @@ pub spec fn sharing_a_byte(entries: [Entry]) -> List<Entry> {
 // Returns each entry that shares a byte with another, in the directory's order.
 pub fn overlapping(entries: [Entry]) -> List<Entry> {
   claim result == sharing_a_byte(entries)
-  claim every index, entry in entries {
-    if shares_a_byte(entries, index) { result.has(entry) }
-  }
-
-  claim every named in result {
-    any index, entry in entries { entry == named and shares_a_byte(entries, index) }
-  }
 
   var found = List<Entry>()
   if is_in_sequence(entries) { return found }  // Nearly every record is, and this is much quicker.

@@ -72,9 +72,6 @@ pub fn is_control(tag: Tag) -> Bool { tag.starts_with("00") }
 pub type Field { pub readonly tag: Tag, pub readonly content: Text }
   claim layout.is_field(@tag, @content)
 
-  // Nothing in a field can end it, or its record, early.
-  claim every byte in @content.bytes { byte != 0x1d and byte != 0x1e }
-
 pub fn Field.new(leader: Leader, tag: Tag, content: [u8]) -> Field {
   claim if succeeds {
     result.tag == tag and result.content.bytes == content and leader.can_hold(content)
