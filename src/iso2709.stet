@@ -72,15 +72,25 @@ fn add_field(edit listing: List<u8>, edit data: List<u8>, field: Field) {
     }
   }
 
-  length = stored_size(field).zero_pad(4)
-  start = data.size.zero_pad(5)
-  proof number_reads_back(stored_size(field), 4)
-  proof number_reads_back(data.size, 5)
-  listing.extend(field.tag)
-  listing.extend(length)
-  listing.extend(start)
+  add_entry(edit listing, field.tag, stored_size(field), data.size)
   data.extend(field.content)
   data.push(field_terminator)
+}
+
+pub fn add_entry(edit listing: List<u8>, tag: Tag, length: FieldLength, start: Address) {
+  proved require listing.size % 12 == 0
+  spec index = (old listing).size / 12
+  claim listing.size == old listing.size + 12
+  claim entry_at(listing, index)[..3] == tag.bytes
+    and length_at(listing, index) == length
+    and start_at(listing, index) == start
+  claim every i in 0..index { entry_at(listing, i) == entry_at(old listing, i) }
+
+  proof number_reads_back(length, 4)
+  proof number_reads_back(start, 5)
+  listing.extend(tag)
+  listing.extend(length.zero_pad(4))
+  listing.extend(start.zero_pad(5))
 }
 
 pub type Problem =

@@ -227,22 +227,11 @@ fn list_in_order(entries: [Entry], data: [u8]) -> List<u8> {
 
     length = (data[start..].find(field_terminator) else panic("the pieces were counted")) + 1
     if length > iso2709.max_field_bytes { fail Obstacle.field_too_long(entry.tag, length) }
-    add_entry(edit listing, Entry { tag: entry.tag, length, start })
+    iso2709.add_entry(edit listing, entry.tag, length, start)
     start += length
   }
 
   listing
-}
-
-fn add_entry(edit listing: List<u8>, entry: Entry) {
-  proved require listing.size % 12 == 0
-  spec index = (old listing).size / 12
-  claim listing.size == old listing.size + 12 and is_entry(listing, index, entry)
-  claim every i in 0..index { entry_at(listing, i) == entry_at(old listing, i) }
-
-  listing.extend(entry.tag)
-  listing.extend(entry.length.zero_pad(4))
-  listing.extend(entry.start.zero_pad(5))
 }
 
 fn mended_leader(leader: [u8], length: Address, base: Address, data: [u8]) -> List<u8> {
