@@ -51,6 +51,13 @@ fn doubtful_start(line: [u8], above: [u8]) -> Doubt? {
 
 // Each one gets a report of its own, since it may stand for a record.
 fn add_doubtful_starts(edit mistakes: List<Mistake>, lines: [List<u8>]) {
+  claim mistakes.size >= old mistakes.size
+  claim every line in 1..lines.size {
+    if doubtful_start(lines[line], lines[line - 1]) is not none {
+      mistakes.any(mistake => mistake.line == line)
+    }
+  }
+
   for line in 1..lines.size {
     if doubtful_start(lines[line], lines[line - 1]) is some(doubt) {
       mistakes.push(Mistake { line, problem: :doubtful_start(doubt) })
