@@ -38,6 +38,8 @@ pub fn encode(record: Record) -> List<u8> {
   if size > max_record_bytes { fail TooLong.record(size) }
 
   var listing = List<u8>(), data = List<u8>()
+  listing.reserve(base - leader_size)
+  data.reserve(size - base)
   for index, field in record.fields {
     invariant listing.size == 12 * index and data.size == data_size(record.fields[..index])
     invariant every i in 0..index { lists_field(listing, data, i, record.fields[i]) }
@@ -300,6 +302,7 @@ pub fn read_directory(bytes: [u8], base: Address) -> List<Entry> {
 
   listing = find_listing(bytes, base) else fail damaged(:base_address)
   var entries = List<Entry>()
+  entries.reserve(listing.size / entry_size)
   for index in 0..listing.size / entry_size {
     // The entries so far are the ones that are listed.
     invariant entries.size == index and every i in 0..index { is_entry(listing, i, entries[i]) }
