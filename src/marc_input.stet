@@ -28,7 +28,7 @@ pub fn convert(
     last io.Reader.read_until returned some(chunk) and (bytes == chunk or bytes == chunk + [0x1d])
   }
 
-  claim if succeeds { result.has_counted(Tally {}, first_record.calls.size) }
+  claim if succeeds { result.has_counted(Tally {}, unpack_record.calls.size) }
   claim if succeeds { no_report_is_lost() }
   claim before unpack_record(goal: passed) { passed == goal }
 
@@ -70,13 +70,12 @@ fn unpack_chunk(
     last unpack_record returned outcome and Tally.settle.calls.size == unpack_record.calls.size - 1
   }
 
-  claim if succeeds { tally.has_counted(old tally, first_record.calls.size) }
+  claim if succeeds { tally.has_counted(old tally, unpack_record.calls.size) }
   claim if succeeds { no_report_is_lost() }
 
   var at = iso2709.padding_size(bytes)
   while at < bytes.size {
-    invariant tally.has_counted(old tally, first_record.calls.size)
-    invariant unpack_record.calls.size == first_record.calls.size
+    invariant tally.has_counted(old tally, unpack_record.calls.size)
 
     found = first_record(bytes[at..])
     tally.settle(unpack_record(found, offset + at, goal), write, set_aside)
