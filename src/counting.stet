@@ -2,10 +2,20 @@
 import io
 
 // What's to be done with one record. `content` goes to the rejects if it's skipped, and otherwise
-// to the output. Each report gives a line or a byte of the input, and then what was found there.
-pub data Outcome { fate: Fate, content: Content, reports: List<Text> = [] }
+// to the output.
+pub data Outcome { fate: Fate, content: Content, reports: List<Report> = [] }
 
-pub type Fate = converted | repaired | skipped
+// Each of a record's reports begins with this prefix. A repair's message says what it is itself.
+pub table Fate | prefix: Str {
+  converted    | "warning: "
+  repaired     | ""
+  skipped      | "skipped: "
+}
+
+// `at` is the number of a line or a byte in the input.
+pub data Report { unit: Unit, at: Int, message: Text }
+
+pub type Unit = line | byte
 
 // Bytes that are passed on as they were read aren't copied, since they may be the whole input.
 pub type Content = borrowed([u8]) | built(List<u8>)
@@ -49,7 +59,7 @@ pub fn Tally.settle(
     Stderr.write.calls.size == outcome.reports.size and no_report_is_lost()
   }
 
-  for report in outcome.reports { @report(report) }
+  for report in outcome.reports { @report(report, outcome.fate) }
   match outcome.fate {
     :converted | :repaired => @keep(outcome.bytes(), write)
     :skipped => @skip(outcome.bytes(), set_aside)
@@ -60,10 +70,10 @@ pub fn Tally.settle(
 
 // This is about the record that's next to be counted. Unlike `io.print_error`, it fails if the
 // report is lost.
-fn Tally.report(self, report: Str) {
-  if Stderr.write("marc: record {@total() + 1}, {report}\n") is :failed(reason) {
-    fail io.Error { path: "standard error", reason }
-  }
+fn Tally.report(self, report: Report, fate: Fate) {
+  number = @total() + 1
+  line = "marc: record {number}, {report.unit.name} {report.at}: {fate.prefix}{report.message}\n"
+  if Stderr.write(line) is :failed(reason) { fail io.Error { path: "standard error", reason } }
 }
 
 pub spec fn no_report_is_lost() -> Bool {

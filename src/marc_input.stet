@@ -1,7 +1,7 @@
 // Reads ISO 2709 a record at a time, and turns each one into text, or repairs it.
 import io
 import ./boundaries { Found, first_record }
-import ./counting { Outcome, Tally, no_report_is_lost }
+import ./counting { Outcome, Report, Tally, no_report_is_lost }
 import ./iso2709
 import ./messages
 import ./notation
@@ -106,9 +106,9 @@ fn unpack_record(found: Found, offset: Int, goal: Goal) -> Outcome {
 }
 
 fn as_text(decoded: iso2709.Decoded, offset: Int) -> Outcome {
-  var reports = List<Text>()
+  var reports = List<Report>()
   if decoded.unused_bytes > 0 {
-    reports.push("byte {offset}: warning: {messages.unused(decoded.unused_bytes)}")
+    reports.push(report_at(offset, messages.unused(decoded.unused_bytes)))
   }
 
   text = notation.format(decoded.record)
@@ -122,13 +122,14 @@ fn repair_record(bytes: [u8], offset: Int, damaged: iso2709.Damaged) -> Outcome 
     return skipped(bytes, offset, reason)
   }
 
-  report = "byte {offset}: {messages.repaired(repaired)}"
+  report = report_at(offset, messages.repaired(repaired))
   Outcome { fate: :repaired, content: :built(repaired.bytes), reports: [report] }
 }
 
-fn skipped(bytes: [u8], offset: Int, reason: Str) -> Outcome {
-  from bytes
+fn skipped(bytes: [u8], offset: Int, take reason: Text) -> Outcome {
+  Outcome { fate: :skipped, content: :borrowed(bytes), reports: [report_at(offset, reason)] }
+}
 
-  report = "byte {offset}: skipped: {reason}"
-  Outcome { fate: :skipped, content: :borrowed(bytes), reports: [report] }
+fn report_at(offset: Int, take message: Text) -> Report {
+  Report { unit: :byte, at: offset, message }
 }

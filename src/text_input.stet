@@ -1,6 +1,6 @@
 // Reads text a record at a time, and packs each one as ISO 2709.
 import io
-import ./counting { Outcome, Tally, no_report_is_lost }
+import ./counting { Outcome, Report, Tally, no_report_is_lost }
 import ./iso2709
 import ./layout { fits, is_stored_in }
 import ./messages
@@ -32,7 +32,9 @@ fn Passage.as_read(self) -> List<u8> {
 }
 
 // `line` is an index into the passage's lines.
-fn Passage.line_number(self, line: Size) -> Int { @first_line + line }
+fn Passage.report_at(self, line: Size, take message: Text) -> Report {
+  Report { unit: :line, at: @first_line + line, message }
+}
 
 spec fn Passage.next_line(self) -> Int { @first_line + @lines.size }
 
@@ -147,27 +149,26 @@ fn pack_record(passage: Passage) -> Outcome {
 
   record = notation.parse(passage.lines) catch unreadable {
     return skipped(passage, unreadable.mistakes.map(mistake => {
-      "line {passage.line_number(mistake.line)}: skipped: {messages.mistake(mistake.problem)}"
+      passage.report_at(mistake.line, messages.mistake(mistake.problem))
     }))
   }
 
   bytes = iso2709.encode(record) catch excess {
     line = if excess is :field(index, _) { notation.line_of_field(index) } else { 0 }
-    report = "line {passage.line_number(line)}: skipped: {messages.too_long(record, excess)}"
-    return skipped(passage, [report])
+    return skipped(passage, [passage.report_at(line, messages.too_long(record, excess))])
   }
 
-  var reports = List<Text>()
+  var reports = List<Report>()
   for index, field in record.fields {
     line = notation.line_of_field(index)
     if notation.loses_last_spaces(field.tag, passage.lines[line], passage.has_line_feed(line)) {
-      reports.push("line {passage.line_number(line)}: warning: {messages.trimmed(field.tag)}")
+      reports.push(passage.report_at(line, messages.trimmed(field.tag)))
     }
   }
 
   Outcome { fate: :converted, content: :built(bytes), reports }
 }
 
-fn skipped(passage: Passage, take reports: List<Text>) -> Outcome {
+fn skipped(passage: Passage, take reports: List<Report>) -> Outcome {
   Outcome { fate: :skipped, content: :built(passage.as_read()), reports }
 }
