@@ -1,89 +1,65 @@
 # marc
 
-Converts MARC 21 records between ISO 2709 files and text that a cataloger can edit, and repairs
-damaged ones. Build it with `stet release -o out/marc`. Each command reads a file or standard input,
-and writes to the file after `-o` or to standard output.
+Libraries exchange book descriptions as MARC 21 records, packed in ISO 2709 files that can't be
+edited by hand. `marc` turns such a file into text that a cataloger can edit, and turns the text
+back into a file. It works out every length and offset for you, reports damaged records, and can
+repair many of them.
 
-```sh
-cat > books.txt <<'END'
+## Editing a file
+
+Build the program with `stet release -o out/marc`. Each command reads a file or standard input, and
+writes to the file after `-o` or to standard output.
+
+This example makes a file of one record, turns it into text, corrects the title, and turns it back.
+Any text editor will do in place of `sed`.
+
+```console
+$ printf '00089nam a2200061 i 4500001000300000100000900003245001500012\036b1\0361 \037aHugo\03610\037aMiserables\036\035' > books.mrc
+$ out/marc to-text books.mrc -o books.txt
+$ cat books.txt
 LEADER 00000nam#a2200000#i#4500
 001 b1
-020 ## $a 9780140444308 $c {dollar}12.99
-100 1# $a Hugo, Victor, $d 1802-1885.
-245 14 $a Les Misérables / $c Victor Hugo.
-END
-out/marc to-marc books.txt -o books.mrc
-out/marc to-text books.mrc
+100 1# $a Hugo
+245 10 $a Miserables
+
+$ sed 's/10 $a Miserables/14 $a Les Misérables/' books.txt > edited.txt
+$ out/marc to-marc edited.txt -o edited.mrc
+$ out/marc to-text edited.mrc
+LEADER 00000nam#a2200000#i#4500
+001 b1
+100 1# $a Hugo
+245 14 $a Les Misérables
+
 ```
 
-A record that's damaged, mistyped or too long (over 9,999 bytes in a field, or 99,999 in all) is
-reported on standard error and skipped, and the rest still convert:
+**Write to a new name,** and check the result before you replace the original.
+
+A record that's damaged, mistyped or too long is reported on standard error and skipped, and the
+rest still convert. The format allows 9,999 bytes in a field, and 99,999 in a record. A report looks
+like this:
 
     marc: record 2, byte 94: skipped: fields overlap: 001 (start 0, length 4), 245 (start 3, length 20)
 
-A record that has lost its terminator is damaged, even if its length takes in the next record. That
-one is found by its leader and directory. If those are damaged too, it passes for bytes that no field
-covers, which `to-text` leaves out with a warning, and `repair` copies as they are.
+## The notation
 
-The exit code is 0 if every record converted, even with a warning, 1 if any was skipped or the input
-has none, and 2 for a wrong command or a file that can't be read or written. If no record converts,
-there's no output, and the file after `-o` is left as it was, or isn't created.
+- A record is a `LEADER` line and then a line for each field. Blank lines go only between records.
+  Leave the leader's zeros alone, since the record's length and base address are computed for you.
+- A control field (00X) is its tag and its value. Any other is its tag, two indicators and subfields.
+- A subfield is a space, `$`, its code, a space and its value. Any further spaces are part of the
+  value, except at the end of a line.
+- `#` is a blank in the leader, control fields and indicators. In a subfield it's just `#`.
+- A field is all on one line, however long, so don't let an editor wrap it.
 
-If a record's report or warning can't be written, as with a log on a full disk, the run fails with 2,
-and the files after `-o` and `--rejects` are left as they were. An ordinary file after `-o` can't be
-standard error too. But the tool can't know that `2> /dev/null` or a pipe's reader threw a report
-away, or that `> a.mrc 2> a.mrc` wrote over it.
+| Write | For |
+|-|-|
+| `{dollar}` | `$` |
+| `{lcub}` | `{` |
+| `{hash}` | `#`, where that would mean a blank |
+| `{space}` | a space at either end of a value, or between `LEADER` and five digits |
+| `{U+200F}` | any character, by its number. Control characters and direction marks are shown this way. |
 
-**Write to a new name,** and check the result before you replace the original. The tool can't know
-that an earlier step in a pipe stopped halfway, or skipped a record. So
-`marc to-text a.mrc | sed … | marc to-marc -o a.mrc` replaces a.mrc with whatever records reach the
-last step, and can exit with 0.
-
-A run that's stopped can leave a hidden file, such as `.k.mrc.e097f2805e1806f0.saving~`, beside its
-output or its rejects. The next run that saves k.mrc deletes it, so salvage it to another name first:
-`marc repair .k.mrc.*.saving~ -o salvaged.mrc`. A run that would delete its own input in that way is
-refused with exit code 2, and changes no file. But the tool has to be able to look up the input's
-name, and to see that it's in the same folder. Through a pipe it can't, so
-`cat .k.mrc.*.saving~ | marc repair -o k.mrc` still deletes the hidden file. So does a run that
-reaches that folder through two different mounts.
-
-## Keeping the skipped records
-
-With `--rejects FILE`, each command writes the records that it skips to FILE, in order, exactly as
-they were read. Send that file back to the vendor, or mend it and run it through again:
-
-```console
-$ printf 'LEADER 00000nam#a2200000#i#4500\n245 10 $a %s\n\n' Emma 'Nana $12.99' Walden > new.txt
-$ out/marc to-marc new.txt -o new.mrc --rejects bad.txt
-marc: record 2, line 5: skipped: field 245 has a $ that isn't a label like ' $a ' in a data field (write {dollar} for a dollar sign)
-marc: skipped 1 of 3 records
-$ cat bad.txt
-LEADER 00000nam#a2200000#i#4500
-245 10 $a Nana $12.99
-
-$ sed 's/\$12/{dollar}12/' bad.txt > mended.txt
-$ out/marc to-marc mended.txt -o more.mrc --rejects bad.txt
-$ wc -c < bad.txt
-0
-```
-
-- In ISO 2709, a reject runs from the byte in its report through its record terminator. If it has
-  none, it runs to the next record or the end of the input. In text, it runs from its first line to
-  the next record or the end of the input, with its blank lines and line endings.
-- A record that's repaired, or only gets a warning, isn't a reject.
-- Each run replaces FILE, and leaves it empty if nothing was skipped. If every record was, FILE gets
-  them all, and nothing else is written. If the input has no records, FILE isn't touched.
-- FILE has to be a file of its own. If it's `-`, a pipe, the input, the output or standard error, or
-  it can't be written, the run fails with exit code 2, and the file after `-o` is left as it was.
-- After a run that fails with 2 or is stopped, don't rely on FILE. It's saved just before the
-  output, so it may be from this run or from the one before.
-- The tool can't see through a pipe, so don't let two steps of one use FILE. One step can replace
-  another's rejects, and `sed … bad.txt | marc to-marc --rejects bad.txt` can empty bad.txt even if
-  its output is then lost.
-
-Nothing is added between rejects. So one that has no terminator runs into the next, and if that has
-a damaged leader, the two count as one when FILE is read. `repair` usually skips them, but it can
-merge them into one record, so it's safer to repair the original file.
+A line is refused if it has a raw NUL or Ctrl-Z, which a crash can leave in place of lost text, or
+if a LEADER line seems to be joined to it. The report says what to write if the value is right.
 
 ## Repairing a file
 
@@ -95,174 +71,160 @@ This record's lengths were counted in characters, and its leader ends in `45e0`:
 
 ```console
 $ printf '00072nam a2200049 i 45e0001000300000245001900003\036b2\03610\037aThérèse Raquin\036\035' > vendor.mrc
-$ out/marc to-text vendor.mrc
-marc: record 1, byte 0: skipped: the leader doesn't have MARC 21's 22 at positions 10-11 and 4500 at 20-23
-marc: no record converted, so nothing was written
 $ out/marc repair vendor.mrc -o fixed.mrc
 marc: record 1, byte 0: repaired (id b2): length, layout, directory (245)
 marc: repaired 1 of 1 records
-$ out/marc to-text fixed.mrc
-LEADER 00000nam#a2200000#i#4500
-001 b2
-245 10 $a Thérèse Raquin
 ```
 
 Each repaired record gets one line, with its first 001, if it has one, and what changed:
 
 | Change | What was put right |
 |-|-|
-| `length` | Leader/00-04. |
+| `length` | Leader/00-04 was corrected. |
 | `encoding` | Leader/09 became `a`, since the fields go beyond ASCII and are valid UTF-8 with no escape byte. |
 | `layout` | Leader/10-11 became `22`, or 20-23 became `4500`. |
-| `base address` | Leader/12-16. |
-| `directory` | The start or length of each entry whose tag is listed. |
+| `base address` | Leader/12-16 was corrected. |
+| `directory` | The start or length of each entry whose tag is listed was corrected. |
 | `terminator` | The record terminator was added. |
 
-A repaired record counts as converted. One that can't be repaired is skipped, with `to-text`'s
-report, then `; not repaired: ` and the reason.
+A repaired record counts as converted, but [look it over](#limits). One that can't be repaired is
+skipped, with `to-text`'s report, then `; not repaired: ` and the reason.
 
-**Look over each repaired record,** above all if its directory changed. Repair finds fields by their
-terminators, so it can't know:
+## Keeping the skipped records
 
-- That text was lost from inside a field. The field is kept as it is now.
-- That a lost or zeroed block has joined the start of one record to the end of another. If the
-  number of fields is right, that's repaired as one record, and nothing shows that others are gone.
-- That rising starts are in the wrong order, as after one wrong digit in a record whose fields are
-  stored out of order. Each tag then gets another field's text.
-- That one field terminator was lost and a stray one added. Text then moves between fields.
-- That some bytes before a field belonged to none, unless every entry ends at its own field
-  terminator. If they all do, the record is skipped. If not, the bytes become part of the field.
-- That a record which was cut short has run into one with a damaged leader. The two count as one,
-  which is skipped unless its fields happen to suit the first one's directory.
+With `--rejects FILE`, each command writes the records that it skips to FILE, in order, exactly as
+they were read. Send that file back to the vendor, or mend it and run it through again.
 
-A leader that begins with spaces can't be repaired, since they're taken for padding. MARC-8 that
-happens to be valid UTF-8 is marked as UTF-8, so look over an `encoding` repair too.
+```console
+$ printf 'LEADER 00000nam#a2200000#i#4500\n245 10 $a %s\n\n' Emma 'Nana $12.99' Walden > new.txt
+$ out/marc to-marc new.txt -o new.mrc --rejects bad.txt
+marc: record 2, line 5: skipped: field 245 has a $ that isn't a label like ' $a ' in a data field (write {dollar} for a dollar sign)
+marc: skipped 1 of 3 records
+$ cat bad.txt
+LEADER 00000nam#a2200000#i#4500
+245 10 $a Nana $12.99
 
-## The notation
+```
 
-- A record is a `LEADER` line and then a line for each field. Blank lines go only between records.
-  Leave the leader's zeros alone: the record's length and base address are computed for you.
-- A control field (00X) is its tag and its value. Any other is its tag, two indicators and subfields.
-- A subfield is a space, `$`, its code, a space and its value. Any further spaces are part of the
-  value, except at the end of a line.
-- `#` is a blank in the leader, control fields and indicators. In a subfield it's just `#`.
-- A field is all on one line, however long, so don't let an editor wrap it.
-- A raw NUL or Ctrl-Z is a mistake, since a crash can leave them in place of lost text. To keep one
-  in a value, write `{U+0000}` or `{U+001A}`.
-- Other lost text isn't noticed if what's left is valid. Two field lines that are joined can become
-  one field, and a file that's cut short can give a record that's cut short, with no warning.
+Each run replaces FILE, and leaves it empty if nothing was skipped. If the input has no records,
+FILE isn't touched. A record that's repaired, or only gets a warning, isn't a reject.
 
-| Write | For |
+## Exit codes
+
+| Code | Meaning |
 |-|-|
-| `{dollar}` | `$`. A bare `$12.99` is refused, but `$5 each` is read as subfield 5, and `(in $) as of` as subfield `)`. |
-| `{lcub}` | `{` |
-| `{hash}` | `#`, where that would mean a blank |
-| `{space}` | a space at either end of a value, or between `LEADER` and five digits |
-| `{U+200F}` | any character, by its number. Control characters and direction marks are shown this way. |
+| 0 | Every record converted, though some may have had a warning. |
+| 1 | A record was skipped, or the input has none. |
+| 2 | The command was wrong, a file or a report couldn't be read or written, or one file had two roles, such as input and output. |
 
-Take care with LEADER lines, since nothing else begins a record:
+If no record converts, or the run is refused or can't write a report or its rejects, the file after
+`-o` is left as it was, or isn't created.
 
-- If LEADER is misspelled or indented, the record above is skipped too, and the two count as one.
-- A mistyped leader costs the record above in the same way, unless there's a blank line between them.
-  Without one, it could be a line of that record which has wrapped, such as `LEADER 10500 Main St.`
-- A field's line is refused if it has `LEADER`, one space and five digits, or has `LEADER ` and ends
-  with `4500`. That's how `cat` joins two files if the first has no last line ending. The report says
-  what to write if a value really has that, as it may in text from an earlier version of `to-text`.
-  A joined LEADER line that's damaged at both ends isn't noticed.
-- Tags and indicators aren't checked against MARC 21's lists. So a record that has lost both its
-  LEADER line and the blank line above it joins the one before, with no warning. In the same way, a
-  wrapped line such as `345 p. $b ill.` becomes a field.
+## What's proved, and what's only tested
 
-## What's left out
+These are proved for every record:
 
-- MARC-8. A record whose leader/09 isn't `a` converts only if it's all plain ASCII. `repair` can
-  mark one that's really UTF-8, but never translates.
-- Cataloging rules: which tags, indicators and codes exist or may repeat, the lengths of fixed
-  fields, and punctuation. Text is never normalized or sorted.
-- MARCXML, and ISO 2709 layouts other than MARC 21's, which has `22` and `4500` in its leader.
-
-## What's proved, and what's tested
-
-The description of the format that the proofs go by is in src/layout.stet. It covers the leader,
-tags, indicators, subfield codes and MARC-8, and shares no code with the checks. These are proved
-for every record:
-
-- A well-formed record comes back from text with the same leader, and every field intact and in
-  order. That's for the text as `to-text` writes it. Bytes that belong to no field aren't kept.
-- In a record that's written, every length and offset counts bytes, and each directory entry points
-  at exactly its field, in order. Whatever was typed, no field has a terminator inside it, a control
-  field has no subfields, and any other has two indicators and a code for each subfield.
-- The writer refuses a record if it's too long for the format, and for no other reason.
-- The reader accepts every well-formed record and no other, so never one whose fields overlap or run
-  past its end. It gives back the same fields in the directory's order, so reading undoes writing.
-- If a refused record has a leader and a directory that can be read, the reader names all the
-  entries that overlap or run past the end, and no others. If not, it names none. Finding where a
-  damaged record ends is only tested, and can go wrong if a field quotes another record.
-- In text that's accepted, each line below the leader is blank or becomes the next field, and has no
-  other kind of line ending inside it, no raw NUL or Ctrl-Z, and no `LEADER` with a space and five
-  digits. If a record goes on after a blank line, each line where it does is named as a mistake. So
-  is each mistyped LEADER line inside it.
-
-These are proved for every record that's repaired:
-
-- From the end of its directory to the end of its last field, every byte stays where it was. So do
-  its tags, and leader/05-08 and 17-19. Only padding is dropped from its end.
-- Its fields are divided at its field terminators, and nowhere else. Its directory is only changed
-  if each entry started later than the one before, and they keep that order.
-- If every entry ended at its own field terminator, stray bytes before a field never join it.
-- It's well-formed, so the reader accepts it. That's checked on every call, by running the reader.
-- Each of the six changes is noted if that part changed, and only then. Printing them in the report
-  is only tested.
+- A well-formed record that goes to text and back, unedited, has every field intact and in order.
+- Whatever was typed, a record that's written is well-formed, and its lengths and offsets count
+  bytes. It's only refused for its size if it's too long for the format.
+- In text that's accepted, each line below the leader is blank or becomes the next field.
+- The reader accepts every well-formed record and no other. If the leader and directory can be read,
+  it picks out exactly the fields that overlap or run past the end.
+- In ISO 2709, a record that's refused never takes in a good one that follows it.
+- A repair changes only the bookkeeping. It keeps the tags in order, and moves no byte of a field.
+  That the result is well-formed is checked on every repair.
 
 These are proved for a whole run, unless reading or writing a file fails:
 
-- Every command reads to the end. Each byte that's read goes to exactly one record, apart from
-  padding, and so does each line that isn't blank.
-- Each of those records is either counted as converted, or reported and counted as skipped, never
-  both. The exit code is never 0 if one was skipped, or if none converted.
-- A skipped record is handed over for the rejects with the very bytes, or lines, that were read for
-  it. Writing them to the file is only tested.
-- `repair` passes on a well-formed record as it is, with no message, and has a report for any other.
-  `to-text` never repairs one.
-- In ISO 2709, a record that's refused never takes in a good one that follows it, and one that the
-  reader accepts has no valid leader and directory after its fields.
-- In text, a record runs to the next LEADER line that's valid or follows a blank line. So no other
-  line, such as one that has wrapped, ever splits it.
-- The only way that a file is changed by name is a save of the output or the rejects, after the
-  check that it isn't the input. The output's one save is called off unless a record has converted,
-  and that of the rejects unless the input had a record.
-- The tool's own code never panics, short of running out of memory or a count passing 2^56.
+- Everything but padding and blank lines goes to exactly one record. That record is handed either to
+  the output, or to the rejects with the bytes that were read for it.
+- Each record that's skipped or repaired gets a report.
+- The exit code is never 0 if a record was skipped or none converted.
+- The output and the rejects are the only files that are saved, and only after a check that they
+  aren't the input. The output isn't saved unless a record converted.
 
-It's also proved that if the write of a report or a warning fails, so does the conversion, before
-either file is saved. That the exit code is then 2 is only tested.
+It's also proved that neither file is saved if the write of a report fails. The proofs go by the
+description of the format in src/layout.stet, and by where the tool takes a record to begin and end.
+They take Stet's standard library on trust. These are only tested:
 
-Those rules go by where the tool takes a record to begin and end, which can be wrong in damaged
-input. In ISO 2709, a field that quotes a leader can split a damaged record between the output and
-the rejects, and a reject whose leader begins with spaces loses them. REVIEWS.md has examples.
+- Each record is read with its terminator, the output and the rejects get just what's handed to them,
+  and whole files come back from text byte for byte.
+- Edits mean what the notation says, and what's typed on one line changes no other field.
+- The end of a damaged record is found, and the right records are repaired in the right way.
+- Reports and warnings have the right words, tags and numbers, and a failure exits with 2.
+- The check on files sees through links and redirections, and no file is left half written.
+- A damaged file of up to 99,999 bytes takes a few seconds at most.
 
-The proofs take the standard library's reader, its sort and its save on trust. These are only tested:
+## Limits
 
-- That each record is read with its terminator, and that the output gets the converted records and
-  nothing else. Whole files make the round trip byte for byte: generated ones, 5,000 records that an
-  independent writer packed, the largest records, and each character that a value can hold, at both
-  of its ends.
-- That the file of rejects gets the skipped records, unchanged, and nothing else. So too that
-  `--rejects` changes no output or report, but for the last message of a run that skips every record.
-  Generated files and texts are run with and without it, and the rejects are compared byte for byte.
-- Text that has been edited: what an editor adds is ignored, a mistake is refused, and what's typed
-  on one line changes no other field. A LEADER line that's joined to the line above is refused, and
-  so is a record with a stretch of NULs in it. A wrapped record reaches the rejects whole.
-- Which damaged records can be repaired, when entries stay, when leader/09 changes, the order of
-  the changes, and the tags and id in a report. All but the id are compared with an independent
-  model, on 30,000 drawn records and the largest ones.
-- That `to-text` accepts a whole repaired file, and that repairing it again changes nothing.
-- The warnings, and the wording of the reports, with their tags, record numbers, lines and offsets.
-  Generated files and texts have several bad records among good ones.
-- That a damaged file of up to 99,999 bytes takes a few seconds at most. The slowest that's known
-  has 4,000 leaders in one directory, and takes under two.
-- That the check finds an output or a standard error that's the input, through a link or a
-  redirection. So too for an output that's standard error, for rejects that are the input, the
-  output or standard error, and for an input that a stopped save left. That test kills real runs.
-- That a save which is called off leaves the output file as it was, or doesn't create it.
-- That neither the output nor the rejects are ever left half written, on a simulated disk that fails
-  or loses power, and that the output isn't replaced if the rejects can't be saved.
+### These can lose data
+
+**Files and pipes**
+
+- The tool can't know that an earlier step in a pipe stopped halfway, or skipped a record. So
+  `marc to-text a.mrc | sed … | marc to-marc -o a.mrc` replaces a.mrc with whatever records reach
+  the last step, and can exit with 0. And `> a.mrc` empties a.mrc before the tool can refuse.
+- Don't let two steps of a pipe use one file of rejects. One can replace the other's, and
+  `sed … bad.txt | marc to-marc --rejects bad.txt` can empty bad.txt even if its output is then lost.
+- After a run that fails with 2 or is stopped, the rejects may be from this run or the one before.
+- A run that's stopped can leave a hidden file, such as `.k.mrc.e097f2805e1806f0.saving~`. The next
+  save of k.mrc deletes it, so salvage it first, with `marc repair .k.mrc.*.saving~ -o salvaged.mrc`.
+  A run that would delete its own input in that way is refused, but not if it reads it through a
+  pipe, can't look up its name, or reaches its folder through two different mounts.
+- The tool can't know that `2> /dev/null` or a pipe's reader threw a report away, or that
+  `> a.mrc 2> a.mrc` wrote over it.
+
+**Text.** A slip isn't noticed if what's left is valid.
+
+- Two field lines that are joined can become one field, and a file that's cut short can give a record
+  that's cut short. A wrapped line such as `345 p. $b ill.` becomes a field.
+- A bare `$12.99` is refused, but `$5 each` is read as subfield 5, and `(in $) as of` as subfield `)`.
+- A record joins the one before if it has lost both its LEADER line and the blank line above it, or
+  if its LEADER line is joined to the line above and damaged at both ends.
+
+**Repair.** Look over each repaired record, above all if its directory or encoding changed. Repair
+finds fields by their terminators, so it can't see these:
+
+- If text was lost from inside a field, the field is kept as it is now.
+- A lost or zeroed block can join the start of one record to the end of another. If the number of
+  fields is right, that's repaired as one record, and nothing shows that others are gone.
+- If fields are stored out of order, one wrong digit can give each tag another field's text.
+- If one field terminator was lost and a stray one added, text moves between fields.
+- Stray bytes before a field become part of it, unless every entry ends at its own field terminator,
+  in which case the record is skipped.
+- MARC-8 that happens to be valid UTF-8 is marked as UTF-8.
+
+**Where an ISO 2709 record ends**
+
+- Bytes that no field covers are left out by `to-text`, with a warning, and copied by `repair`. If a
+  record has lost its terminator and its length takes in the next one, that one passes for such
+  bytes if its own leader or directory is damaged too.
+- A record that's cut short and runs into one with a damaged leader counts as one with it. `repair`
+  usually skips the pair, but can merge them. Nothing is added between rejects, so that can happen
+  to records that were apart, and it's safer to repair the original file.
+- A record that's cut short by exactly the next one's size converts as one with it, if their last
+  fields also line up.
+- A damaged record is split where one of its fields quotes a leader and directory. Its report can
+  then blame sound fields, and part of it can reach the output while the rest is rejected.
+- Spaces at the start of a leader are taken for padding, so that record can't be repaired, and its
+  reject loses them.
+
+### These can get in your way
+
+- In text, a bad start to a record costs the good one above, and the two count as one. That happens
+  if LEADER is misspelled or indented, or if the leader is mistyped and has no blank line above it.
+  Any other line after a blank one does the same, even a Ctrl-Z.
+- A heading above the first LEADER line counts as record 1, so each later number is one too high.
+- Text from an earlier version of `to-text` may be refused if a value has `LEADER` and five digits.
+- The rejects need a file of their own, so they can't go to `-` or a pipe. An ordinary file after
+  `-o` can't be standard error too.
+- A report only names the fields that overlap or run past the end if the leader and directory can be
+  read.
+- A file with no record boundaries is held in memory whole.
+
+### These are left out
+
+- MARC-8 is never translated. A record whose leader/09 isn't `a` converts only if it's plain ASCII.
+- Cataloging rules aren't checked, such as which tags, indicators and codes exist or may repeat, the
+  lengths of fixed fields, and punctuation. Text is never normalized or sorted.
+- MARCXML isn't read, and nor is any ISO 2709 layout but MARC 21's, whose leader has `22` and `4500`.
